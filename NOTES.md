@@ -1,0 +1,18 @@
+# Notes
+
+## Open questions about the spec
+- **What does it mean to prefer a favorite quantity?** Here the favorites are the quantities that
+  the combinations are built around, the "repeating variables" of the textbook method. So the
+  exponents of the other quantities are kept small first, and the sum of all exponents second.
+- **Which combinations are required?** All of them, until the engineer drops one by name.
+- **How close is a match?** The spec gives no tolerance, so a match is exact. A near miss is a
+  conflict, and the report says how near it is.
+
+## Rules that must always hold
+1. Every combination has exactly zero mass, zero length and zero time.
+2. No combination can be built from the others.
+3. No combination is missing: every unitless product can be built from those that are listed.
+4. Scale factors are exact until they are displayed, so rounding never makes or hides a conflict.
+5. A model is called similar only if every required combination matches.
+6. The settings never change what I said the tunnel can't change.
+7. A conflict is reported only if no settings could match all of its combinations.
