@@ -1,0 +1,39 @@
+// Exact elimination. Finding combinations, conflicts and settings all come down to this.
+import ./vector { Vector, cancels, combine, dot, unit_vector }
+
+// The vectors that cancel every row that has been added.
+//
+// The basis starts as one unit vector for each position, in an order that the caller chooses. Each
+// new row uses up the first one that it can, so early positions end up shared among the basis
+// vectors. Each of the other positions belongs to one basis vector, and is zero in the rest.
+pub type NullSpace {
+  pub readonly width: Size,
+  pub readonly rows: List<Vector> = [],  // only those that can't be built from earlier ones
+  pub readonly basis: List<Vector>,
+}
+
+// `order` lists each position once.
+pub fn NullSpace.in_order(order: [Int]) -> NullSpace {
+  NullSpace { width: order.size, basis: order.map(at => unit_vector(order.size, at)) }
+}
+
+pub fn NullSpace.new(width: Size) -> NullSpace {
+  NullSpace.in_order(List.filled_by(width, at => at))
+}
+
+// Returns false, and changes nothing, if the row can be built from the earlier ones.
+pub fn NullSpace.add(edit self, row: Vector) -> ignorable Bool {
+  require row.size == @width
+
+  pivot_at = @basis.find_where(vector => not dot(row, vector).is_zero()) else return false
+  pivot = @basis.remove(pivot_at)
+  @basis = @basis.map(vector => eliminate(vector, pivot, row))
+  @rows.push(row)
+  true
+}
+
+// Mixes just enough of `pivot` into `vector` to cancel `row`.
+fn eliminate(vector: Vector, pivot: Vector, row: Vector) -> Vector {
+  excess = dot(row, vector)
+  if excess.is_zero() { vector } else { combine(dot(row, pivot), vector, excess, pivot) }
+}

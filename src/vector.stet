@@ -1,0 +1,87 @@
+// Lists of whole numbers of any size, such as the exponents of a combination.
+import big { Integer, Nat }
+
+pub type Vector = List<Integer>
+
+// The number at a position. A vector counts as zero past its end.
+pub spec fn entry(vector: [Integer], at: Int) -> Int {
+  if 0 <= at < vector.size { vector[at].value() } else { 0 }
+}
+
+// The sum of the products of the first `count` entries.
+pub spec fn sum_of_products(a: [Integer], b: [Integer], count: Int) -> Int {
+  decreases count
+
+  if count <= 0 { return 0 }
+  sum_of_products(a, b, count - 1) + entry(a, count - 1) * entry(b, count - 1)
+}
+
+// Whether `exponents` cancel out what `row` counts. If `row` has each quantity's power of mass,
+// this says that the product of the quantities, raised to those exponents, has no mass.
+pub spec fn cancels(row: [Integer], exponents: [Integer]) -> Bool {
+  exponents.size == row.size and sum_of_products(row, exponents, row.size) == 0
+}
+
+pub fn vector_of(numbers: [Int]) -> Vector { numbers.map(number => Integer.from_int(number)) }
+
+// Returns a vector that has 1 at one position, and 0 elsewhere.
+pub fn unit_vector(size: Size, one_at: Int) -> Vector {
+  require 0 <= one_at < size
+  claim result.size == size
+
+  var vector = List.filled(size, Integer.from_int(0))
+  vector[one_at] = Integer.from_int(1)
+  vector
+}
+
+pub fn dot(a: [Integer], b: [Integer]) -> Integer {
+  require a.size == b.size
+  claim result.value() == sum_of_products(a, b, a.size)
+
+  var total = Integer.from_int(0)
+  for at in 0..a.size {
+    invariant total.value() == sum_of_products(a, b, at)
+
+    if not a[at].is_zero() and not b[at].is_zero() { total = total.add(a[at].mul(b[at])) }
+  }
+
+  total
+}
+
+// Returns `a * u - b * v`, divided by any factor that all of its entries share.
+pub fn combine(a: Integer, u: [Integer], b: Integer, v: [Integer]) -> Vector {
+  require u.size == v.size
+  claim result.size == u.size
+
+  in_lowest_terms(List.filled_by(u.size, at => a.mul(u[at]).sub(b.mul(v[at]))))
+}
+
+fn in_lowest_terms(take vector: Vector) -> Vector {
+  var common = Nat.zero()
+  for number in vector {
+    if not number.is_zero() { common = common.gcd(number.magnitude) }
+  }
+
+  if common.bit_length() <= 1 { return vector }
+  divisor = common.to_integer()
+  vector.map(number => divide_exactly(number, divisor))
+}
+
+pub fn divide_exactly(number: Integer, divisor: Integer) -> Integer {
+  claim divisor.value() != 0 and result.value() * divisor.value() == number.value()
+
+  division = number.div_rem_floor(divisor) else panic("the divisor isn't zero")
+  if not division.remainder.is_zero() { panic("the divisor is a factor of the number") }
+  division.quotient
+}
+
+test "a dot product is exact beyond 64 bits" {
+  large = vector_of([1 << 62, 0, -1])
+  expect "{dot(large, large)}" == "21267647932558653966460912964485513217"
+}
+
+test "a combined vector is in lowest terms" {
+  (two, four) = (Integer.from_int(2), Integer.from_int(4))
+  expect combine(two, vector_of([3, 2, 0]), four, vector_of([0, 1, 6])) == vector_of([1, 0, -4])
+  expect combine(four, vector_of([1]), two, vector_of([2])) == vector_of([0])
+}
