@@ -1,5 +1,7 @@
 // Exact elimination. Finding combinations, conflicts and settings all come down to this.
-import ./vector { Vector, cancels, combine, dot, unit_vector }
+import ./vector {
+  Vector, adding_keeps_independence, are_independent, cancels, combine, dot, unit_vector,
+}
 
 // The vectors that cancel every row that has been added.
 //
@@ -11,6 +13,12 @@ pub type NullSpace {
   pub readonly rows: List<Vector> = [],  // only those that can't be built from earlier ones
   pub readonly basis: List<Vector>,
 }
+  claim @rows.size + @basis.size == @width
+  claim every vector in @basis { vector.size == @width }
+  claim every vector in @basis {
+    every row in @rows { cancels(row, vector) }
+  }
+  claim are_independent(@rows, @width)
 
 // `order` lists each position once.
 pub fn NullSpace.in_order(order: [Int]) -> NullSpace {
@@ -24,9 +32,18 @@ pub fn NullSpace.new(width: Size) -> NullSpace {
 // Returns false, and changes nothing, if the row can be built from the earlier ones.
 pub fn NullSpace.add(edit self, row: Vector) -> ignorable Bool {
   require row.size == @width
+  claim @width == old @width
+  claim @rows == if result { old @rows + [row] } else { old @rows }
+  claim every vector in @basis { cancels(row, vector) }
+  claim every other: Vector {
+    if every vector in old @basis { cancels(other, vector) } {
+      every vector in @basis { cancels(other, vector) }
+    }
+  }
 
   pivot_at = @basis.find_where(vector => not dot(row, vector).is_zero()) else return false
   pivot = @basis.remove(pivot_at)
+  proof adding_keeps_independence(@rows, row, pivot)
   @basis = @basis.map(vector => eliminate(vector, pivot, row))
   @rows.push(row)
   true
@@ -34,6 +51,11 @@ pub fn NullSpace.add(edit self, row: Vector) -> ignorable Bool {
 
 // Mixes just enough of `pivot` into `vector` to cancel `row`.
 fn eliminate(vector: Vector, pivot: Vector, row: Vector) -> Vector {
+  claim cancels(row, result)
+  claim every other: Vector {
+    if cancels(other, vector) and cancels(other, pivot) { cancels(other, result) }
+  }
+
   excess = dot(row, vector)
   if excess.is_zero() { vector } else { combine(dot(row, pivot), vector, excess, pivot) }
 }

@@ -1,6 +1,8 @@
 // Lists of whole numbers of any size, such as the exponents of a combination.
 import big { Integer, Nat }
 
+part proofs/vector
+
 pub type Vector = List<Integer>
 
 // The number at a position. A vector counts as zero past its end.
@@ -20,6 +22,27 @@ pub spec fn sum_of_products(a: [Integer], b: [Integer], count: Int) -> Int {
 // this says that the product of the quantities, raised to those exponents, has no mass.
 pub spec fn cancels(row: [Integer], exponents: [Integer]) -> Bool {
   exponents.size == row.size and sum_of_products(row, exponents, row.size) == 0
+}
+
+// The entry at `at` of the vector that adds up each of `vectors` times its weight.
+pub spec fn weighted_sum(vectors: [Vector], weights: [Integer], at: Int) -> Int {
+  last = vectors.last() else return 0
+  earlier = vectors[..vectors.size - 1]
+  weighted_sum(earlier, weights, at) + entry(weights, earlier.size) * entry(last, at)
+}
+
+pub spec fn add_up_to_zero(vectors: [Vector], weights: [Integer], width: Int) -> Bool {
+  every at in 0..width { weighted_sum(vectors, weights, at) == 0 }
+}
+
+// Whether none of the vectors can be built from the others: only weights that are all zero make
+// them add up to zero. Fractional weights are covered too, since they can be scaled to whole ones.
+pub spec fn are_independent(vectors: [Vector], width: Int) -> Bool {
+  every weights: Vector {
+    if add_up_to_zero(vectors, weights, width) {
+      every at in 0..vectors.size { entry(weights, at) == 0 }
+    }
+  }
 }
 
 pub fn vector_of(numbers: [Int]) -> Vector { numbers.map(number => Integer.from_int(number)) }
@@ -52,11 +75,31 @@ pub fn dot(a: [Integer], b: [Integer]) -> Integer {
 pub fn combine(a: Integer, u: [Integer], b: Integer, v: [Integer]) -> Vector {
   require u.size == v.size
   claim result.size == u.size
+  claim every row: Vector {
+    if row.size == u.size
+        and a.value() * sum_of_products(row, u, u.size)
+          == b.value() * sum_of_products(row, v, u.size) {
+      cancels(row, result)
+    }
+  }
 
-  in_lowest_terms(List.filled_by(u.size, at => a.mul(u[at]).sub(b.mul(v[at]))))
+  mixed = List.filled_by(u.size, at => a.mul(u[at]).sub(b.mul(v[at])))
+  prove every row: Vector {
+    sum_of_products(row, mixed, u.size)
+      == a.value() * sum_of_products(row, u, u.size) - b.value() * sum_of_products(row, v, u.size)
+  } by {
+    products_are_linear(row, mixed, a.value(), u, b.value(), v, u.size)
+  }
+
+  in_lowest_terms(mixed)
 }
 
 fn in_lowest_terms(take vector: Vector) -> Vector {
+  claim result.size == (old vector).size
+  claim every row: Vector {
+    if cancels(row, old vector) { cancels(row, result) }
+  }
+
   var common = Nat.zero()
   for number in vector {
     if not number.is_zero() { common = common.gcd(number.magnitude) }
@@ -64,7 +107,15 @@ fn in_lowest_terms(take vector: Vector) -> Vector {
 
   if common.bit_length() <= 1 { return vector }
   divisor = common.to_integer()
-  vector.map(number => divide_exactly(number, divisor))
+  reduced = vector.map(number => divide_exactly(number, divisor))
+  prove every row: Vector {
+    sum_of_products(row, vector, vector.size)
+      == divisor.value() * sum_of_products(row, reduced, vector.size)
+  } by {
+    products_are_linear(row, vector, divisor.value(), reduced, 0, reduced, vector.size)
+  }
+
+  reduced
 }
 
 pub fn divide_exactly(number: Integer, divisor: Integer) -> Integer {
