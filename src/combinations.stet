@@ -1,0 +1,134 @@
+// Finds the unitless combinations. A combination is a vector with an exponent for each quantity,
+// and a dimension is a vector with each quantity's power of it.
+import big { Integer, Nat }
+import ./null_space { NullSpace }
+import ./vector { Vector, are_independent, cancels, combine }
+
+pub spec fn is_unitless(combination: [Integer], dimensions: [Vector]) -> Bool {
+  every dimension in dimensions { cancels(dimension, combination) }
+}
+
+// Returns a full set of combinations of `count` quantities, simplest first. `favorites` has the
+// positions of the quantities to build them around, with the best first.
+pub fn find(count: Size, dimensions: [Vector], favorites: [Int]) -> List<Vector> {
+  claim every combination in result { is_unitless(combination, dimensions) }
+  claim are_independent(result, count)
+
+  others = List.filled_by(count, at => at).filter(at => not favorites.has(at))
+  var unitless = NullSpace.in_order(copy favorites + others)
+  for at, dimension in dimensions {
+    invariant every vector in unitless.basis { is_unitless(vector, dimensions[..at]) }
+
+    unitless.add(dimension)
+  }
+
+  var candidates = copy unitless.basis
+  simplify(edit candidates, favorites)
+  candidates.sort_with((a, b) => cost_of(a, favorites).is_below(cost_of(b, favorites)))
+
+  var chosen = NullSpace(count)
+  for candidate in candidates {
+    invariant chosen.width == count
+    invariant every combination in chosen.rows { is_unitless(combination, dimensions) }
+
+    chosen.add(with_first_on_top(candidate))
+  }
+
+  if chosen.rows.size != unitless.basis.size { panic("no combination was lost") }
+  chosen.rows
+}
+
+// How complicated a combination is. Both are sums of exponents, without their signs.
+type Cost { outside_favorites: Nat, total: Nat }
+
+fn cost_of(combination: [Integer], favorites: [Int]) -> Cost {
+  var outside_favorites = Nat.zero(), total = Nat.zero()
+  for at, exponent in combination {
+    if exponent.is_zero() { continue }
+    total = total.add(exponent.magnitude)
+    if not favorites.has(at) {
+      outside_favorites = outside_favorites.add(exponent.magnitude)
+    }
+  }
+
+  Cost { outside_favorites, total }
+}
+
+fn Cost.is_below(self, other: Cost) -> Bool {
+  order = @outside_favorites.compare(other.outside_favorites)
+  order < 0 or (order == 0 and @total.compare(other.total) < 0)
+}
+
+// Mixes the combinations with each other, two at a time, for as long as that lowers their costs.
+fn simplify(edit combinations: List<Vector>, favorites: [Int]) {
+  claim every row: Vector {
+    if every each in old combinations { cancels(row, each) } {
+      every each in combinations { cancels(row, each) }
+    }
+  }
+
+  // Huge exponents could shrink by tiny steps almost forever, so the passes are limited. This
+  // allows for Euclid's algorithm on the largest of them, and stopping early does no harm.
+  bits = combinations.map(each => cost_of(each, favorites).total.bit_length()).max() else return
+  for _ in 0..16 + bits {
+    var is_improved = false
+
+    // Going backward lets a quantity that was listed earlier keep its first combination.
+    for at in reverse 0..combinations.size {
+      for other in 0..combinations.size {
+        if other == at { continue }
+        combinations[at] =
+          simpler_mix(combinations[at], combinations[other], favorites) else continue
+        is_improved = true
+      }
+    }
+
+    if not is_improved { return }
+  }
+}
+
+// Returns the cheapest mix of `combination` with `other`, if that beats `combination` itself. The
+// cost is lowest where some exponent reaches zero, so only those mixes and the whole multiples on
+// each side of them are tried.
+fn simpler_mix(combination: Vector, other: Vector, favorites: [Int]) -> Vector? {
+  claim every row: Vector {
+    if result is some(mix) and cancels(row, combination) and cancels(row, other) {
+      cancels(row, mix)
+    }
+  }
+
+  var best: Vector? = none, best_cost = cost_of(combination, favorites)
+  for at, exponent in combination {
+    if exponent.is_zero() { continue }
+    division = exponent.div_rem_floor(other[at]) else continue
+    var weights: List<(Integer, Integer)> = [(other[at], exponent)]
+    if not division.remainder.is_zero() {
+      for step in 0..=1 {
+        weights.push((Integer.from_int(1), division.quotient.add_int(step)))
+      }
+    }
+
+    for (own_weight, other_weight) in weights {
+      mix = combine(own_weight, combination, other_weight, other)
+      cost = cost_of(mix, favorites)
+      if cost.is_below(best_cost) {
+        best = mix
+        best_cost = cost
+      }
+    }
+  }
+
+  best
+}
+
+// A combination and its inverse are equally good. This picks the one whose first quantity is above
+// the fraction bar.
+fn with_first_on_top(combination: Vector) -> Vector {
+  claim every row: Vector {
+    if cancels(row, combination) { cancels(row, result) }
+  }
+
+  first = combination.first_where(exponent => not exponent.is_zero())
+    else panic("a combination has a quantity in it")
+  combine(Integer.from_int(first.sign()), combination, Integer.from_int(0), combination)
+}
