@@ -1,0 +1,148 @@
+// Reads and writes products of powers, such as `M L^-1 / T`, `speed / sound` and `(1/20)^(1/2)`.
+import big { Integer }
+import scan { Scanner }
+import system
+import unicode
+import ./ratio { Ratio }
+
+// A number here is whole and above zero, so 0.25 is the two factors 25 and 10^-2.
+pub type Base = name(Text) | number(Integer)
+pub data Factor { base: Base, exponent: Ratio }
+
+const digits = ascii_set("0123456789")
+
+// Reads a product, and stops at the first thing that can't continue it.
+pub fn read(edit input: Scanner) -> List<Factor> {
+  read_product(edit input) catch TooDeep {} { fail input.error("too many nested parentheses") }
+}
+
+fn read_product(edit input: Scanner) -> List<Factor> {
+  max_depth 100
+
+  var factors = List<Factor>(), is_divisor = false
+  loop {
+    var operand = List<Factor>()
+    if input.eat_token("(") {
+      operand = read_product(edit input)
+      input.expect_token(")")
+    } else if is_at_name(edit input) {
+      operand = [Factor { base: :name(read_name(edit input)), exponent: Ratio.from_int(1) }]
+    } else {
+      operand = read_number(edit input)
+    }
+
+    written = if input.eat_token("^") { read_exponent(edit input) } else { Ratio.from_int(1) }
+    power = if is_divisor { written.neg() } else { written }
+    for factor in operand {
+      factors.push(Factor { ..factor, exponent: factor.exponent.mul(power) })
+    }
+
+    if input.eat_token("*") {
+      is_divisor = false
+    } else if input.eat_token("/") or input.eat_token(":") {
+      is_divisor = true
+    } else if not is_at_name(edit input) {
+      return factors
+    } else if is_divisor and factors.any(factor => factor.base is :name(_)) {
+      fail input.error("`a / b c` could mean two things, so write `a / (b c)` or `a c / b`")
+    }
+  }
+}
+
+fn is_at_name(edit input: Scanner) -> Bool {
+  _ = input.skip_to_token()
+  input.peek() is some(next) and unicode.is_letter(next)
+}
+
+pub fn read_name(edit input: Scanner) -> Text {
+  if not is_at_name(edit input) { fail input.error("expected a name") }
+  input.eat_chars_while(next => unicode.is_letter(next) or next.is_digit() or next == '_')
+}
+
+// Reads a number such as 20, 0.25 or 1.8e-5.
+fn read_number(edit input: Scanner) -> List<Factor> {
+  if input.skip_to_token() == '-' { fail input.error("a number has to be above zero") }
+  (significand, places) = read_decimal(edit input, "a name or a number")
+  if significand.is_zero() { fail input.error("a number has to be above zero") }
+
+  var tens = Integer.from_int(-places)
+  if input.eat("e") or input.eat("E") {
+    is_negative = eat_sign(edit input)
+    written = whole_number(input.eat_while(digits)) else fail input.error("expected a power of 10")
+    tens = if is_negative { tens.sub(written) } else { tens.add(written) }
+  }
+
+  var factors = List<Factor>()
+  if significand.to_int() != 1 {
+    factors.push(Factor { base: :number(significand), exponent: Ratio.from_int(1) })
+  }
+
+  if not tens.is_zero() {
+    factors.push(Factor { base: :number(Integer.from_int(10)), exponent: Ratio.whole(tens) })
+  }
+
+  factors
+}
+
+// Reads what follows a `^`, such as 2, -0.5 or (-3/2).
+fn read_exponent(edit input: Scanner) -> Ratio {
+  is_outer_negative = eat_sign(edit input)
+  has_parentheses = input.eat_token("(")
+  is_inner_negative = has_parentheses and eat_sign(edit input)
+  (significand, places) = read_decimal(edit input, "an exponent")
+  var denominator = Integer.from_int(10).pow(places)
+  if has_parentheses {
+    if input.eat_token("/") {
+      _ = input.skip_to_token()
+      divisor =
+        whole_number(input.eat_while(digits)) else fail input.error("expected a whole number")
+      if divisor.is_zero() { fail input.error("an exponent can't be divided by zero") }
+      denominator = denominator.mul(divisor)
+    }
+
+    input.expect_token(")")
+  }
+
+  exponent = Ratio(significand, denominator)
+  if is_outer_negative != is_inner_negative { exponent.neg() } else { exponent }
+}
+
+// Returns true for a minus sign.
+fn eat_sign(edit input: Scanner) -> Bool { not input.eat_token("+") and input.eat_token("-") }
+
+// Returns the digits as one number, and how many of them come after the point.
+fn read_decimal(edit input: Scanner, expected: Str) -> (Integer, Size) {
+  _ = input.skip_to_token()
+  before = input.eat_while(digits)
+  after = if input.eat(".") { input.eat_while(digits) } else { "" }
+  number = whole_number(before + after) else fail input.error("expected {expected}")
+  (number, after.size)
+}
+
+fn whole_number(text: Str) -> Integer? { Integer.parse_decimal(text, system.no_limit) }
+
+// Writes the product in a form that `read` accepts. Factors whose exponent is zero are left out.
+pub fn write(factors: [Factor]) -> Text {
+  var above = List<Text>(), below = List<Text>()
+  for factor in factors {
+    base = match factor.base {
+      :name(name) => name
+      :number(number) => "{number}"
+    }
+
+    if factor.exponent.sign() > 0 { above.push(raised(base, factor.exponent)) }
+    if factor.exponent.sign() < 0 { below.push(raised(base, factor.exponent.neg())) }
+  }
+
+  numerator = if above.is_empty() { "1" } else { above.join(" * ") }
+  match below {
+    [] => numerator
+    [only] => "{numerator} / {only}"
+    else => "{numerator} / ({below.join(" * ")})"
+  }
+}
+
+pub fn raised(base: Str, exponent: Ratio) -> Text {
+  if exponent == Ratio.from_int(1) { return base }
+  if exponent.is_whole() { "{base}^{exponent}" } else { "{base}^({exponent})" }
+}
