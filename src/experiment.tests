@@ -1,0 +1,35 @@
+import ./vector { vector_of }
+
+// Returns what's wrong with a line that follows two good ones.
+fn mistake_in(line: Str) -> Text {
+  _ = parse("quantity speed L/T\nquantity length L\n{line}") catch e {
+    expect e.line == 2 + line.lines().size
+    return e.message
+  }
+
+  "nothing"
+}
+
+test "lines may come in any order, among comments" {
+  experiment = parse("prefer b, a b # best first\r\n\n  # a note\nquantity a M L^-3\nquantity b 1")
+  expect experiment.quantities.map(quantity => quantity.name) == ["a", "b"]
+  expect experiment.favorites == [1, 0]
+}
+
+test "fractional powers are scaled to whole ones" {
+  expect parse("quantity roughness T / L^(1/3)\nquantity area L L").dimensions()
+    == [vector_of([0, 0]), vector_of([-1, 6]), vector_of([1, 0])]
+}
+
+test "mistakes in quantities and favorites are explained" {
+  expect parse("# nothing") fails Mistake { line: none, message: "no quantity is listed" }
+  expect mistake_in("speed L").starts_with("a line has to begin with one of: quantity, prefer")
+  expect mistake_in("quantity speed L") == "speed is listed twice"
+  expect mistake_in("quantity x") == "expected dimensions, such as M L^-3, or 1 for none"
+  expect mistake_in("quantity x ML")
+    == "ML isn't a dimension: use M, L and T, with spaces between them"
+  expect mistake_in("quantity x L^1/2")
+    == "dimensions can't have a number in them: write a root as L^(1/2)"
+  expect mistake_in("prefer speed sped") == "no quantity is named sped"
+  expect mistake_in("prefer") == "expected a name"
+}

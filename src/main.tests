@@ -1,0 +1,58 @@
+// These tests run the real main on a simulated machine.
+import server/scenarios { CommandResult, run_command }
+
+fn expect_run(arguments: Str, input: Str, expected: CommandResult) {
+  scenarios.run(main, autostart: false, files: [("in", input)], () => {
+    expect run_command(arguments, input: input) == expected
+  })
+}
+
+fn printed(lines: Str, exit_code: u8 = 0) -> CommandResult {
+  CommandResult { exit_code, stdout: "{lines}\n" }
+}
+
+fn refused(message: Str) -> CommandResult {
+  CommandResult { exit_code: 2, stderr: "similitude: {message}\n" }
+}
+
+const sphere = """
+  quantity drag M L T^-2
+  quantity speed L/T
+  quantity length L
+  quantity density M L^-3
+  quantity viscosity M / (L T)
+  prefer speed length density
+
+  """
+
+const sphere_combinations = """
+  Unitless combinations:
+    Pi1 = speed * length * density / viscosity
+    Pi2 = drag / (speed^2 * length^2 * density)
+  """
+
+test "the combinations are listed, from a file or standard input" with scenarios {
+  expect_run(each("in", "-"), sphere, printed(sphere_combinations))
+}
+
+test "a quantity that nothing cancels is pointed out" with scenarios {
+  pendulum = "quantity period T\nquantity mass M\nquantity length L\nquantity gravity L/T^2"
+  expect_run("in", pendulum, printed("""
+    Unitless combinations:
+      Pi1 = period^2 * gravity / length
+    Note: mass is in no combination, since nothing cancels its units.
+    """))
+}
+
+test "there may be no combinations" with scenarios {
+  expect_run("in", "quantity length L", printed("No combination of these quantities is unitless."))
+}
+
+test "bad input is refused" with scenarios {
+  (arguments, input, message) = each(
+    ("missing", "", "\"missing\": no such file or folder"),
+    ("in", "", "no quantity is listed"),
+    ("in", "quantity a L\nprefer b", "line 2: no quantity is named b"),
+  )
+  expect_run(arguments, input, refused(message))
+}
