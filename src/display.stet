@@ -1,0 +1,78 @@
+// Writes scale factors for people. Only this module rounds, and nothing is computed from its
+// output.
+import big { Integer }
+import printf
+import ./formula { Factor }
+import ./ratio { Ratio, in_common_unit }
+import ./scale { Scale }
+
+// Returns the exact value, as in `1/4`, `(1/20)^(3/2)` or `4 * x / y`.
+pub fn exact(scale: Scale) -> Text {
+  numbers = scale.factors.filter(factor => factor.base is :number(_))
+  number = as_one_power(numbers) else formula.write(numbers)
+  if not scale.has_unknowns() { return number }
+
+  unknowns = formula.write(scale.factors.filter(factor => factor.base is :name(_)))
+  if numbers.is_empty() { return unknowns }
+  if unknowns.strip_prefix("1 / ") is some(divisor) {
+    "{number} / {divisor}"
+  } else {
+    "{number} * {unknowns}"
+  }
+}
+
+// Returns the value to six significant digits, or none if it has unknowns or is too extreme for
+// floats to get those right.
+pub fn rounded(scale: Scale) -> Text? {
+  var logarithm = 0.0, magnitude = 0.0
+  for factor in scale.factors {
+    :number(number) = factor.base else return none
+    exponent = try factor.exponent.numerator.divide_to_float(factor.exponent.denominator)
+    term = exponent * (try number.to_float()).log10()
+    logarithm += term
+    magnitude += term.abs()
+  }
+
+  if magnitude > 1e6 or logarithm.abs() > 300.0 { return none }
+  printf.format_double(F64(10).pow(logarithm), 'g', 6)
+}
+
+// Writes the numbers as a power of a single fraction, or returns none if that needs long numbers.
+fn as_one_power(numbers: [Factor]) -> Text? {
+  (unit, counts) = in_common_unit(numbers.map(factor => factor.exponent))
+  var above = 1, below = 1, power = unit
+  for at, factor in numbers {
+    :number(number) = factor.base else panic("the unknowns were left out")
+    edit side = if counts[at].negative { below } else { above }
+    side = try side.checked_mul(try small_power(try number.to_int(), counts[at].abs()))
+  }
+
+  // Taking roots first turns 4^(1/2) into 2.
+  for degree in 2..63 {
+    while max(above, below) > 1
+        and exact_root(above, degree) is some(top)
+        and exact_root(below, degree) is some(bottom) {
+      (above, below) = (top, bottom)
+      power = power.mul(Ratio.from_int(degree))
+    }
+  }
+
+  if power.is_whole()
+      and small_power(above, power.numerator) is some(top)
+      and small_power(below, power.numerator) is some(bottom) {
+    return if bottom == 1 { "{top}" } else { "{top}/{bottom}" }
+  }
+
+  formula.raised(if below == 1 { "{above}" } else { "({above}/{below})" }, power)
+}
+
+// Returns none if the result doesn't fit in an Int.
+fn small_power(base: Int, exponent: Integer) -> Int? {
+  count = try exponent.to_int()
+  if count > 63 { none } else { base.checked_pow(count) }
+}
+
+fn exact_root(number: Int, degree: Int) -> Int? {
+  root = try F64(number).pow(1.0 / F64(degree)).round().to_int()
+  if root.checked_pow(degree) == number { root } else { none }
+}

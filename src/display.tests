@@ -1,0 +1,43 @@
+import ./helpers { scale_of }
+
+test "exact values are written in their plainest form" {
+  (value, expected) = each(
+    ("1", "1"),
+    ("0.25", "1/4"),
+    ("0.25^(-1/2)", "2"),
+    ("4^(1/2) * 3", "6"),
+    ("0.05^(3/2)", "(1/20)^(3/2)"),
+    ("20 * 0.05^(1/2)", "20^(1/2)"),
+    ("8^(1/2)", "2^(3/2)"),
+    ("1e-400", "(1/10)^400"),
+    ("3^(1/2) / 7^100", "3^(1/2) / 7^100"),
+    ("x / 0.25 / y", "4 * x / y"),
+    ("0.5 / x^2", "1/2 / x^2"),
+    ("1 / x", "1 / x"),
+  )
+  expect exact(scale_of(value)) == expected
+}
+
+type Positive = Int where it > 0
+type Denominator = u8 where it > 0
+
+test "an exact value reads back the same" (drawn: List<(Positive, i8, Denominator)>) {
+  scale = Scale.of(drawn.first_items(4).map(((number, numerator, denominator)) => Factor {
+    base: :number(Integer.from_int(number)),
+    exponent: Ratio(Integer.from_int(numerator), Integer.from_int(denominator)),
+  }))
+
+  expect scale_of(exact(scale)).equals(scale)
+}
+
+test "rounded values have six significant digits" {
+  expect rounded(scale_of("0.05^(1/2)")) == "0.223607"
+  expect rounded(scale_of("30 * 4")) == "120"
+  expect rounded(scale_of("1.8e-5")) == "1.8e-05"
+  expect rounded(scale_of("6^400 / 2^400 / 3^399")) == "3"
+}
+
+test "no rounded value is given if it can't be trusted" {
+  value = each("2 * x", "1e400", "1e-400", "(1000000001 / 1000000000)^1000000000")
+  expect rounded(scale_of(value)) is none
+}
