@@ -1,5 +1,6 @@
 import scan
 import ./formula
+import ./model { Setup }
 import ./scale { Scale }
 
 pub fn scale_of(text: Str) -> Scale {
@@ -7,4 +8,13 @@ pub fn scale_of(text: Str) -> Scale {
   factors = formula.read(edit input)
   input.expect_end()
   Scale.of(factors)
+}
+
+// Describes the quantities a, b, c and so on. A given of "?" is to be solved for.
+pub fn setup_of(givens: [Str]) -> Setup {
+  Setup {
+    names: List.filled_by(givens.size, at => "abcdefgh"[at..at + 1]),
+    givens: givens.map(given => if given == "?" { none } else { some(scale_of(given)) }),
+    favorites: [],
+  }
 }
