@@ -6,6 +6,12 @@ import ./formula { Factor }
 import ./ratio { Ratio, in_common_unit }
 import ./scale { Scale }
 
+// Returns the exact value, and then the rounded one if that's any help, as in `1/3 ~ 0.333333`.
+pub fn both(scale: Scale) -> Text {
+  text = exact(scale)
+  if rounded(scale) is some(digits) and text.to_int() is none { "{text} ~ {digits}" } else { text }
+}
+
 // Returns the exact value, as in `1/4`, `(1/20)^(3/2)` or `4 * x / y`.
 pub fn exact(scale: Scale) -> Text {
   numbers = scale.factors.filter(factor => factor.base is :number(_))

@@ -1,7 +1,9 @@
 // Reads the file in which an engineer describes an experiment. README.md has its format.
 import scan { Scanner }
 import ./formula
+import ./model { Setup }
 import ./ratio { Ratio, in_common_unit }
+import ./scale { Scale }
 import ./vector { Vector }
 
 pub table Dimension | symbol: Str {
@@ -10,7 +12,11 @@ pub table Dimension | symbol: Str {
   time              | "T"
 }
 
-pub data Quantity { name: Text, powers: List<Ratio> }  // one power for each Dimension
+pub data Quantity {
+  name: Text,
+  powers: List<Ratio>,   // one for each Dimension
+  given: Scale? = none,  // the model's value over the real one, if the engineer has fixed it
+}
 
 pub type Experiment {
   pub readonly quantities: List<Quantity> = [],
@@ -20,7 +26,7 @@ pub type Experiment {
 pub data Mistake { line: Int?, message: Text }
 
 // The word that a line begins with.
-type Keyword = quantity | prefer
+type Keyword = quantity | prefer | scale | same
 
 pub fn parse(text: Str) -> Experiment {
   var experiment = Experiment {}
@@ -54,6 +60,18 @@ pub fn Experiment.dimensions(self) -> List<Vector> {
   })
 }
 
+pub fn Experiment.setup(self) -> Setup {
+  Setup {
+    names: @quantities.map(quantity => quantity.name),
+    givens: @quantities.map(quantity => quantity.given),
+    favorites: @favorites,
+  }
+}
+
+pub fn Experiment.has_model(self) -> Bool {
+  @quantities.any(quantity => quantity.given is not none)
+}
+
 fn read_keyword(edit input: Scanner) -> Keyword {
   word = formula.read_name(edit input) catch _ { "" }
   Keyword.from_name(word) else fail input.error(
@@ -65,6 +83,12 @@ fn Experiment.read_line(edit self, keyword: Keyword, edit input: Scanner) {
   match keyword {
     :quantity => @read_quantity(edit input)
     :prefer => for at in @read_positions(edit input) { _ = @favorites.push_unique(at) }
+    :same => for at in @read_positions(edit input) { @give(at, Scale.one(), input) }
+    :scale => {
+      at = @read_position(edit input)
+      input.expect_token("=")
+      @give(at, read_number(edit input), input)
+    }
   }
 
   input.expect_end()
@@ -91,6 +115,24 @@ fn read_powers(edit input: Scanner) -> List<Ratio> {
   }
 
   powers
+}
+
+fn Experiment.give(edit self, at: Int, scale: Scale, input: Scanner) {
+  edit quantity = @quantities[at]
+  if quantity.given is not none {
+    fail input.error("the model's {quantity.name} is given twice")
+  }
+
+  quantity.given = scale
+}
+
+fn read_number(edit input: Scanner) -> Scale {
+  factors = formula.read(edit input)
+  for factor in factors {
+    if factor.base is :name(name) { fail input.error("expected a number, but found {name}") }
+  }
+
+  Scale.of(factors)
 }
 
 // Reads the names of one or more quantities, up to the end of the line.

@@ -33,3 +33,11 @@ test "mistakes in quantities and favorites are explained" {
   expect mistake_in("prefer speed sped") == "no quantity is named sped"
   expect mistake_in("prefer") == "expected a name"
 }
+
+test "mistakes in what is given are explained" {
+  expect mistake_in("scale length = 0") == "a number has to be above zero"
+  expect mistake_in("scale length = speed / speed") == "expected a number, but found speed"
+  expect mistake_in("same length\nscale length = 2") == "the model's length is given twice"
+  expect mistake_in("scale length 1/4").starts_with("expected")
+  expect mistake_in("scale length = 1 500").starts_with("expected")
+}

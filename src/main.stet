@@ -4,15 +4,17 @@ import io
 import system
 import ./combinations
 import ./experiment
+import ./model
 import ./report
 
-// Finds the unitless combinations that govern an experiment.
+// Finds the unitless combinations that govern an experiment, and a scale model's settings.
 data Options {
   file: cli.FileOrDash,  // the experiment, or - for standard input
 }
 
 Options is cli.Cli { file as "FILE" }
 
+const exit_not_similar: u8 = 1
 const exit_bad_input: u8 = 2
 const exit_output_lost: u8 = 3
 
@@ -33,9 +35,19 @@ fn main() -> u8 {
   }
 
   found = combinations.find(described.quantities.size, described.dimensions(), described.favorites)
-  io.write_stdout(report.combinations_section(described, found)) catch e {
+  var output = report.combinations_section(described, found), exit_code: u8 = 0
+  if described.has_model() {
+    if model.solve(described.setup(), found) is some(solved) {
+      output += "\n" + report.model_section(described, solved)
+    } else {
+      output += "\nNot similar: the required combinations can't all match.\n"
+      exit_code = exit_not_similar
+    }
+  }
+
+  io.write_stdout(output) catch e {
     return complain(exit_output_lost, "the output is incomplete: {e}")
   }
 
-  0
+  exit_code
 }

@@ -48,6 +48,44 @@ test "there may be no combinations" with scenarios {
   expect_run("in", "quantity length L", printed("No combination of these quantities is unitless."))
 }
 
+test "a quarter-scale model in the same air needs four times the speed" with scenarios {
+  expect_run("in", sphere + "scale length = 1/4\nsame density viscosity", printed("""
+    {sphere_combinations}
+
+    Similar: with these settings, every required combination matches.
+      Quantity   Setting  Scale (model/real)
+      drag       solved   1
+      speed      solved   4
+      length     given    1/4 ~ 0.25
+      density    given    1
+      viscosity  given    1
+    """))
+}
+
+test "if too little is given, some settings are free and others depend on them" with scenarios {
+  expect_run("in", sphere + "scale length = 1/4\nsame viscosity", printed("""
+    {sphere_combinations}
+
+    Similar: with these settings, every required combination matches.
+      Quantity   Setting  Scale (model/real)
+      drag       solved   1/4 * scale(speed)
+      speed      free     any
+      length     given    1/4 ~ 0.25
+      density    solved   4 / scale(speed)
+      viscosity  given    1
+    """))
+}
+
+test "a model with nothing to match isn't called similar" with scenarios {
+  expect_run("in", "quantity length L\nscale length = 2", printed("""
+    No combination of these quantities is unitless.
+
+    No combination is required, so nothing ties the model to the real thing.
+      Quantity  Setting  Scale (model/real)
+      length    given    2
+    """))
+}
+
 test "bad input is refused" with scenarios {
   (arguments, input, message) = each(
     ("missing", "", "\"missing\": no such file or folder"),

@@ -1,7 +1,10 @@
 // Puts the results into words.
 import big { Integer }
+import unicode
+import ./display
 import ./experiment { Experiment }
 import ./formula { Factor }
+import ./model { Model }
 import ./ratio { Ratio }
 import ./vector { Vector }
 
@@ -22,6 +25,39 @@ pub fn combinations_section(experiment: Experiment, combinations: [Vector]) -> T
 
   text
 }
+
+pub fn model_section(experiment: Experiment, model: Model) -> Text {
+  verdict = if model.required.is_empty() {
+    "No combination is required, so nothing ties the model to the real thing."
+  } else {
+    "Similar: with these settings, every required combination matches."
+  }
+
+  "{verdict}\n{indented(settings_table(experiment, model))}"
+}
+
+fn settings_table(experiment: Experiment, model: Model) -> Text {
+  var rows: List<List<Text>> = [["Quantity", "Setting", "Scale (model/real)"]]
+  for at, quantity in experiment.quantities {
+    source = if quantity.given is not none {
+      "given"
+    } else if model.free.has(at) {
+      "free"
+    } else {
+      "solved"
+    }
+
+    rows.push([
+      quantity.name,
+      source,
+      if model.free.has(at) { "any" } else { display.both(model.scales[at]) },
+    ])
+  }
+
+  unicode.format_table(rows, [])
+}
+
+fn indented(text: Str) -> Text { text.lines().map(line => "  {line}\n").join("") }
 
 fn quantity_names(experiment: Experiment) -> List<Text> {
   experiment.quantities.map(quantity => quantity.name)
