@@ -2,7 +2,7 @@
 // and a dimension is a vector with each quantity's power of it.
 import big { Integer, Nat }
 import ./null_space { NullSpace }
-import ./vector { Vector, are_independent, cancels, combine }
+import ./vector { Vector, are_independent, cancels, combine, with_first_positive }
 
 pub spec fn is_unitless(combination: [Integer], dimensions: [Vector]) -> Bool {
   every dimension in dimensions { cancels(dimension, combination) }
@@ -31,7 +31,7 @@ pub fn find(count: Size, dimensions: [Vector], favorites: [Int]) -> List<Vector>
     invariant chosen.width == count
     invariant every combination in chosen.rows { is_unitless(combination, dimensions) }
 
-    chosen.add(with_first_on_top(candidate))
+    chosen.add(with_first_positive(candidate))
   }
 
   if chosen.rows.size != unitless.basis.size { panic("no combination was lost") }
@@ -119,16 +119,4 @@ fn simpler_mix(combination: Vector, other: Vector, favorites: [Int]) -> Vector? 
   }
 
   best
-}
-
-// A combination and its inverse are equally good. This picks the one whose first quantity is above
-// the fraction bar.
-fn with_first_on_top(combination: Vector) -> Vector {
-  claim every row: Vector {
-    if cancels(row, combination) { cancels(row, result) }
-  }
-
-  first = combination.first_where(exponent => not exponent.is_zero())
-    else panic("a combination has a quantity in it")
-  combine(Integer.from_int(first.sign()), combination, Integer.from_int(0), combination)
 }

@@ -57,6 +57,23 @@ pub fn unit_vector(size: Size, one_at: Int) -> Vector {
   vector
 }
 
+// Returns each vector's entry at one position.
+pub fn column(vectors: [Vector], at: Size) -> Vector {
+  claim result.size == vectors.size
+  claim every weights: Vector {
+    sum_of_products(result, weights, vectors.size) == weighted_sum(vectors, weights, at)
+  }
+
+  entries = vectors.map(vector => vector[at])
+  prove every weights: Vector {
+    sum_of_products(entries, weights, vectors.size) == weighted_sum(vectors, weights, at)
+  } by {
+    column_gives_weighted_sum(entries, vectors, weights, at)
+  }
+
+  entries
+}
+
 pub fn dot(a: [Integer], b: [Integer]) -> Integer {
   require a.size == b.size
   claim result.value() == sum_of_products(a, b, a.size)
@@ -92,6 +109,17 @@ pub fn combine(a: Integer, u: [Integer], b: Integer, v: [Integer]) -> Vector {
   }
 
   in_lowest_terms(mixed)
+}
+
+// Returns the vector or its negative, whichever begins with a positive entry after any zeros.
+pub fn with_first_positive(vector: Vector) -> Vector {
+  claim result.size == vector.size
+  claim every row: Vector {
+    if cancels(row, vector) { cancels(row, result) }
+  }
+
+  first = vector.first_where(number => not number.is_zero()) else return vector
+  combine(Integer.from_int(first.sign()), vector, Integer.from_int(0), vector)
 }
 
 fn in_lowest_terms(take vector: Vector) -> Vector {

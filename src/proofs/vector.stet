@@ -18,6 +18,20 @@ proof fn products_are_linear(
   if count > 0 { products_are_linear(row, mixed, a, u, b, v, count - 1) }
 }
 
+proof fn column_gives_weighted_sum(
+  entries: [Integer],
+  vectors: [Vector],
+  weights: [Integer],
+  at: Int,
+) {
+  require every index, vector in vectors { entry(entries, index) == entry(vector, at) }
+  claim sum_of_products(entries, weights, vectors.size) == weighted_sum(vectors, weights, at)
+
+  if vectors.size > 0 {
+    column_gives_weighted_sum(entries, vectors[..vectors.size - 1], weights, at)
+  }
+}
+
 // The dot product of `witness` with the weighted sum of `rows`, over the first `count` entries.
 spec fn weighted_dot(rows: [Vector], weights: [Integer], witness: [Integer], count: Int) -> Int {
   decreases count
