@@ -2,17 +2,17 @@
 import cli
 import io
 import system
-import ./combinations
 import ./experiment
-import ./model
 import ./report
+import ./study
 
 // Finds the unitless combinations that govern an experiment, and a scale model's settings.
 data Options {
   file: cli.FileOrDash,  // the experiment, or - for standard input
+  drop: List<Text>,      // don't require this combination to match
 }
 
-Options is cli.Cli { file as "FILE" }
+Options is cli.Cli { file as "FILE", drop as "--drop NAME" }
 
 const exit_not_similar: u8 = 1
 const exit_bad_input: u8 = 2
@@ -34,15 +34,16 @@ fn main() -> u8 {
     return complain(exit_bad_input, place + e.message)
   }
 
-  found = combinations.find(described.quantities.size, described.dimensions(), described.favorites)
-  var output = report.combinations_section(described, found), exit_code: u8 = 0
+  all = study.combinations_of(described)
+  if options.drop.first_where(name => not all.any(each => each.name == name)) is some(name) {
+    return complain(exit_bad_input, "no combination is named {name}")
+  }
+
+  var output = report.combinations_section(described, all), exit_code: u8 = 0
   if described.has_model() {
-    if model.solve(described.setup(), found) is some(solved) {
-      output += "\n" + report.model_section(described, solved)
-    } else {
-      output += "\nNot similar: the required combinations can't all match.\n"
-      exit_code = exit_not_similar
-    }
+    trial = study.run_trial(described.setup(), all, options.drop)
+    output += "\n" + report.trial_section(described, trial)
+    if trial.outcome is :not_similar(_) { exit_code = exit_not_similar }
   }
 
   io.write_stdout(output) catch e {

@@ -86,11 +86,61 @@ test "a model with nothing to match isn't called similar" with scenarios {
     """))
 }
 
+const wing = """
+  quantity speed L/T
+  quantity length L
+  quantity viscosity L^2/T
+  quantity sound L/T
+  prefer speed length
+  scale length = 1/4
+  same viscosity sound
+
+  """
+
+const wing_combinations = """
+  Unitless combinations:
+    Pi1 = speed / sound
+    Pi2 = speed * length / viscosity
+  """
+
+test "a conflict is shown" with scenarios {
+  expect_run(
+    "in",
+    wing,
+    printed(
+      """
+        {wing_combinations}
+
+        Not similar: the required combinations can't all match.
+          Pi1 and Pi2 can't match together:
+            Pi1 / Pi2 = viscosity / (length * sound)
+            This has to scale by 1, but what is given scales it by 4.
+        """,
+      exit_code: 1,
+    ),
+  )
+}
+
+test "a dropped combination isn't required, and its distortion is shown" with scenarios {
+  expect_run("in --drop Pi2", wing, printed("""
+    {wing_combinations}
+
+    Similar apart from Pi2: with these settings, the rest match.
+      Quantity   Setting  Scale (model/real)
+      speed      solved   1
+      length     given    1/4 ~ 0.25
+      viscosity  given    1
+      sound      given    1
+      Pi2 is dropped, and scales by 1/4 ~ 0.25.
+    """))
+}
+
 test "bad input is refused" with scenarios {
   (arguments, input, message) = each(
     ("missing", "", "\"missing\": no such file or folder"),
     ("in", "", "no quantity is listed"),
     ("in", "quantity a L\nprefer b", "line 2: no quantity is named b"),
+    ("in --drop Pi2", "quantity angle 1", "no combination is named Pi2"),
   )
   expect_run(arguments, input, refused(message))
 }

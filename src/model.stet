@@ -51,7 +51,7 @@ pub fn solve(setup: Setup, required: [Vector]) -> Model? {
   Model { required, scales, free: free.sorted() }
 }
 
-spec fn keeps_givens(scales: [Scale], givens: [Scale?]) -> Bool {
+pub spec fn keeps_givens(scales: [Scale], givens: [Scale?]) -> Bool {
   scales.size == givens.size and every at, given in givens {
     if given is some(scale) { scales[at] == scale }
   }

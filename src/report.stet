@@ -1,24 +1,26 @@
 // Puts the results into words.
 import big { Integer }
 import unicode
+import ./conflicts { Conflict }
 import ./display
 import ./experiment { Experiment }
 import ./formula { Factor }
 import ./model { Model }
 import ./ratio { Ratio }
-import ./vector { Vector }
+import ./scale
+import ./study { Combination, Trial }
 
-pub fn combinations_section(experiment: Experiment, combinations: [Vector]) -> Text {
-  if combinations.is_empty() { return "No combination of these quantities is unitless.\n" }
+pub fn combinations_section(experiment: Experiment, all: [Combination]) -> Text {
+  if all.is_empty() { return "No combination of these quantities is unitless.\n" }
 
   var text = "Unitless combinations:\n"
-  for at, combination in combinations {
-    text += "  Pi{at + 1} = {product_of(quantity_names(experiment), combination)}\n"
+  for combination in all {
+    text += "  {combination.name} = {product_of(quantity_names(experiment), combination.exponents)}\n"
   }
 
   // This usually means that a quantity was forgotten.
   for at, quantity in experiment.quantities {
-    if combinations.all(combination => combination[at].is_zero()) {
+    if all.all(combination => combination.exponents[at].is_zero()) {
       text += "Note: {quantity.name} is in no combination, since nothing cancels its units.\n"
     }
   }
@@ -26,35 +28,70 @@ pub fn combinations_section(experiment: Experiment, combinations: [Vector]) -> T
   text
 }
 
-pub fn model_section(experiment: Experiment, model: Model) -> Text {
-  verdict = if model.required.is_empty() {
-    "No combination is required, so nothing ties the model to the real thing."
-  } else {
-    "Similar: with these settings, every required combination matches."
+pub fn trial_section(experiment: Experiment, trial: Trial) -> Text {
+  match trial.outcome {
+    :similar(model) => "{verdict(trial)}\n{indented(settings(experiment, trial, model))}"
+    :not_similar(conflicts) => {
+      explanations = conflicts.map(conflict => explanation(experiment, trial, conflict))
+      "Not similar: the required combinations can't all match.\n{indented(explanations.join(""))}"
+    }
   }
-
-  "{verdict}\n{indented(settings_table(experiment, model))}"
 }
 
-fn settings_table(experiment: Experiment, model: Model) -> Text {
+// The heading for a trial in which every required combination matches.
+fn verdict(trial: Trial) -> Text {
+  if trial.required.is_empty() {
+    "No combination is required, so nothing ties the model to the real thing."
+  } else if trial.dropped.is_empty() {
+    "Similar: with these settings, every required combination matches."
+  } else {
+    "Similar apart from {listed(names_of(trial.dropped))}: with these settings, the rest match."
+  }
+}
+
+fn settings(experiment: Experiment, trial: Trial, model: Model) -> Text {
   var rows: List<List<Text>> = [["Quantity", "Setting", "Scale (model/real)"]]
   for at, quantity in experiment.quantities {
-    source = if quantity.given is not none {
-      "given"
-    } else if model.free.has(at) {
-      "free"
+    if model.free.has(at) {
+      rows.push([quantity.name, "free", "any"])
     } else {
-      "solved"
+      source = if quantity.given is none { "solved" } else { "given" }
+      rows.push([quantity.name, source, display.both(model.scales[at])])
     }
-
-    rows.push([
-      quantity.name,
-      source,
-      if model.free.has(at) { "any" } else { display.both(model.scales[at]) },
-    ])
   }
 
-  unicode.format_table(rows, [])
+  var text = unicode.format_table(rows, [])
+  for combination in trial.dropped {
+    distortion = display.both(scale.product(model.scales, combination.exponents))
+    text += "{combination.name} is dropped, and scales by {distortion}.\n"
+  }
+
+  text
+}
+
+fn explanation(experiment: Experiment, trial: Trial, conflict: Conflict) -> Text {
+  members = member_names(trial, conflict)
+  together = if members.size > 1 { " together" } else { "" }
+  of_combinations = product_of(names_of(trial.required), conflict.weights)
+  of_quantities = product_of(quantity_names(experiment), conflict.exponents)
+  """
+    {listed(members)} can't match{together}:
+      {of_combinations} = {of_quantities}
+      This has to scale by 1, but what is given scales it by {display.both(conflict.scale)}.
+
+    """
+}
+
+fn member_names(trial: Trial, conflict: Conflict) -> List<Text> {
+  conflict.members().map(at => trial.required[at].name)
+}
+
+fn names_of(combinations: [Combination]) -> List<Text> { combinations.map(each => each.name) }
+
+// Joins one or more names, as in "a, b and c".
+fn listed(names: [Text]) -> Text {
+  last = names[names.size - 1]
+  if names.size == 1 { last } else { "{names[..names.size - 1].join(", ")} and {last}" }
 }
 
 fn indented(text: Str) -> Text { text.lines().map(line => "  {line}\n").join("") }
