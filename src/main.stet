@@ -41,8 +41,13 @@ fn main() -> u8 {
 
   var output = report.combinations_section(described, all), exit_code: u8 = 0
   if described.has_model() {
-    trial = study.run_trial(described.setup(), all, options.drop)
+    setup = described.setup()
+    trial = study.run_trial(setup, all, options.drop)
     output += "\n" + report.trial_section(described, trial)
+    for alternative in study.alternatives(setup, all, trial) {
+      output += "\n" + report.alternative_section(described, alternative)
+    }
+
     if trial.outcome is :not_similar(_) { exit_code = exit_not_similar }
   }
 

@@ -103,7 +103,7 @@ const wing_combinations = """
     Pi2 = speed * length / viscosity
   """
 
-test "a conflict is shown" with scenarios {
+test "a conflict is shown, with what dropping each side would allow" with scenarios {
   expect_run(
     "in",
     wing,
@@ -115,6 +115,56 @@ test "a conflict is shown" with scenarios {
           Pi1 and Pi2 can't match together:
             Pi1 / Pi2 = viscosity / (length * sound)
             This has to scale by 1, but what is given scales it by 4.
+
+        Dropping Pi1 would allow:
+          Quantity   Setting  Scale (model/real)
+          speed      solved   4
+          length     given    1/4 ~ 0.25
+          viscosity  given    1
+          sound      given    1
+          Pi1 is dropped, and scales by 4.
+
+        Dropping Pi2 would allow:
+          Quantity   Setting  Scale (model/real)
+          speed      solved   1
+          length     given    1/4 ~ 0.25
+          viscosity  given    1
+          sound      given    1
+          Pi2 is dropped, and scales by 1/4 ~ 0.25.
+        """,
+      exit_code: 1,
+    ),
+  )
+}
+
+test "if one drop isn't enough, the report says what else has to go" with scenarios {
+  expect_run(
+    "in",
+    wing + "quantity gravity L/T^2\nsame gravity",
+    printed(
+      """
+        {wing_combinations}
+          Pi3 = speed^2 / (length * gravity)
+
+        Not similar: the required combinations can't all match.
+          Pi1 and Pi2 can't match together:
+            Pi1 / Pi2 = viscosity / (length * sound)
+            This has to scale by 1, but what is given scales it by 4.
+          Pi1 and Pi3 can't match together:
+            Pi1^2 / Pi3 = length * gravity / sound^2
+            This has to scale by 1, but what is given scales it by 1/4 ~ 0.25.
+
+        Dropping Pi1 isn't enough:
+          Pi2 and Pi3 can't match together.
+          It would be if Pi3 went too.
+
+        Dropping Pi2 isn't enough:
+          Pi1 and Pi3 can't match together.
+          It would be if Pi3 went too.
+
+        Dropping Pi3 isn't enough:
+          Pi1 and Pi2 can't match together.
+          It would be if Pi2 went too.
         """,
       exit_code: 1,
     ),

@@ -8,7 +8,7 @@ import ./formula { Factor }
 import ./model { Model }
 import ./ratio { Ratio }
 import ./scale
-import ./study { Combination, Trial }
+import ./study { Alternative, Combination, Trial }
 
 pub fn combinations_section(experiment: Experiment, all: [Combination]) -> Text {
   if all.is_empty() { return "No combination of these quantities is unitless.\n" }
@@ -34,6 +34,20 @@ pub fn trial_section(experiment: Experiment, trial: Trial) -> Text {
     :not_similar(conflicts) => {
       explanations = conflicts.map(conflict => explanation(experiment, trial, conflict))
       "Not similar: the required combinations can't all match.\n{indented(explanations.join(""))}"
+    }
+  }
+}
+
+pub fn alternative_section(experiment: Experiment, alternative: Alternative) -> Text {
+  trial = alternative.trial
+  match trial.outcome {
+    :similar(model) => {
+      "Dropping {alternative.name} would allow:\n{indented(settings(experiment, trial, model))}"
+    }
+    :not_similar(conflicts) => {
+      var text = "Dropping {alternative.name} isn't enough:\n"
+      for conflict in conflicts { text += "  {summary(trial, conflict)}.\n" }
+      text + "  It would be if {listed(trial.enough_to_drop())} went too.\n"
     }
   }
 }
@@ -70,20 +84,23 @@ fn settings(experiment: Experiment, trial: Trial, model: Model) -> Text {
 }
 
 fn explanation(experiment: Experiment, trial: Trial, conflict: Conflict) -> Text {
-  members = member_names(trial, conflict)
-  together = if members.size > 1 { " together" } else { "" }
   of_combinations = product_of(names_of(trial.required), conflict.weights)
   of_quantities = product_of(quantity_names(experiment), conflict.exponents)
   """
-    {listed(members)} can't match{together}:
+    {summary(trial, conflict)}:
       {of_combinations} = {of_quantities}
       This has to scale by 1, but what is given scales it by {display.both(conflict.scale)}.
 
     """
 }
 
-fn member_names(trial: Trial, conflict: Conflict) -> List<Text> {
-  conflict.members().map(at => trial.required[at].name)
+fn summary(trial: Trial, conflict: Conflict) -> Text {
+  members = conflict.members().map(at => trial.required[at].name)
+  if members.size == 1 {
+    "{members[0]} can't match"
+  } else {
+    "{listed(members)} can't match together"
+  }
 }
 
 fn names_of(combinations: [Combination]) -> List<Text> { combinations.map(each => each.name) }

@@ -40,3 +40,27 @@ pub fn run_trial(setup: Setup, all: [Combination], dropped_names: [Text]) -> Tri
   if found.is_empty() { panic("if there's no similar model, there's a conflict") }
   Trial { required, dropped, outcome: :not_similar(found) }
 }
+
+// What would happen if one more combination were dropped.
+pub data Alternative { name: Text, trial: Trial }
+
+// Returns an alternative for each combination that is in one of the trial's conflicts. Dropping any
+// other would leave all of those conflicts as they are.
+pub fn alternatives(setup: Setup, all: [Combination], trial: Trial) -> List<Alternative> {
+  :not_similar(found) = trial.outcome else return []
+  already_dropped = trial.dropped.map(each => each.name)
+  in_conflict = found.flat_map(conflict => conflict.members())
+  Set.of(in_conflict).keys().sorted().map(at => {
+    name = trial.required[at].name
+    Alternative { name, trial: run_trial(setup, all, already_dropped + [name]) }
+  })
+}
+
+// Returns the names of combinations whose dropping would end every conflict. None of them could be
+// kept instead, and where there's a choice, the earlier combinations are the ones that stay.
+pub fn Trial.enough_to_drop(self) -> List<Text> {
+  :not_similar(found) = @outcome else return []
+  found.map(
+    conflict => @required[conflict.members().last() else panic("a conflict has members")].name
+  )
+}
