@@ -2,17 +2,44 @@
 // and a dimension is a vector with each quantity's power of it.
 import big { Integer, Nat }
 import ./null_space { NullSpace }
-import ./vector { Vector, are_independent, cancels, combine, with_first_positive }
+import ./vector { Vector, are_independent, cancels, combine, dot, with_first_positive }
 
 pub spec fn is_unitless(combination: [Integer], dimensions: [Vector]) -> Bool {
   every dimension in dimensions { cancels(dimension, combination) }
 }
 
-// Returns a full set of combinations of `count` quantities, simplest first. `favorites` has the
-// positions of the quantities to build them around, with the best first.
-pub fn find(count: Size, dimensions: [Vector], favorites: [Int]) -> List<Vector> {
-  claim every combination in result { is_unitless(combination, dimensions) }
-  claim are_independent(result, count)
+pub type Flaw = has_units(dimension: Int) | is_redundant
+
+// One of the engineer's own combinations can't be used.
+pub data Unsuitable { at: Int, flaw: Flaw }
+
+// Returns a full set of combinations of `count` quantities: the engineer's `own`, and then those
+// that complete the set, simplest first. `favorites` has the positions of the quantities to build
+// them around, with the best first.
+pub fn find(
+  count: Size,
+  dimensions: [Vector],
+  favorites: [Int],
+  own: [Vector] = [],
+) -> List<Vector> {
+  claim if succeeds {
+    every combination in result { is_unitless(combination, dimensions) }
+  }
+
+  claim if succeeds { are_independent(result, count) and own.is_prefix_of(result) }
+  claim if own.is_empty() { succeeds }
+
+  var chosen = NullSpace(count)
+  for at, combination in own {
+    invariant chosen.width == count and chosen.rows == own[..at]
+    invariant every earlier in chosen.rows { is_unitless(earlier, dimensions) }
+
+    if dimensions.find_where(each => not dot(each, combination).is_zero()) is some(dimension) {
+      fail Unsuitable { at, flaw: :has_units(dimension) }
+    }
+
+    if not chosen.add(combination) { fail Unsuitable { at, flaw: :is_redundant } }
+  }
 
   others = List.filled_by(count, at => at).filter(at => not favorites.has(at))
   var unitless = NullSpace.in_order(copy favorites + others)
@@ -26,9 +53,8 @@ pub fn find(count: Size, dimensions: [Vector], favorites: [Int]) -> List<Vector>
   simplify(edit candidates, favorites)
   candidates.sort_with((a, b) => cost_of(a, favorites).is_below(cost_of(b, favorites)))
 
-  var chosen = NullSpace(count)
   for candidate in candidates {
-    invariant chosen.width == count
+    invariant chosen.width == count and own.is_prefix_of(chosen.rows)
     invariant every combination in chosen.rows { is_unitless(combination, dimensions) }
 
     chosen.add(with_first_positive(candidate))

@@ -42,6 +42,23 @@ test "there may be no combinations, or a quantity that is one by itself" {
   expect found([length, [0, 0, 0]], [1]) == [[0, 1]]
 }
 
+test "the engineer's own combinations come first, and the rest complete them" {
+  dimensions = dimensions_of([speed, length, density, viscosity, viscosity])
+  own = vector_of([-2, -2, -2, 0, 2])
+  expect find(5, dimensions, [], [own]) == [own, vector_of([0, 0, 0, 1, -1])]
+}
+
+test "an own combination has to be unitless, and not built from earlier ones" {
+  dimensions = dimensions_of([length, length, length, speed])
+  expect find(4, dimensions, [], [vector_of([1, 0, 0, -1])]) fails Unsuitable {
+    at: 0,
+    flaw: :has_units(2),
+  }
+
+  own = [vector_of([2, -2, 0, 0]), vector_of([0, 3, -3, 0]), vector_of([1, 0, -1, 0])]
+  expect find(4, dimensions, [], own) fails Unsuitable { at: 2, flaw: :is_redundant }
+}
+
 type Power = Int where -3 <= it <= 3
 
 // The rank by schoolbook elimination in floats, which is safe for numbers this small.

@@ -18,15 +18,19 @@ pub data Quantity {
   given: Scale? = none,  // the model's value over the real one, if the engineer has fixed it
 }
 
+// A combination that the engineer wrote out.
+pub data OwnCombination { name: Text, exponents: Vector, line: Int }
+
 pub type Experiment {
   pub readonly quantities: List<Quantity> = [],
   pub readonly favorites: List<Int> = [],  // positions in `quantities`, best first
+  pub readonly own_combinations: List<OwnCombination> = [],
 }
 
 pub data Mistake { line: Int?, message: Text }
 
 // The word that a line begins with.
-type Keyword = quantity | prefer | scale | same
+type Keyword = quantity | prefer | combination | scale | same
 
 pub fn parse(text: Str) -> Experiment {
   var experiment = Experiment {}
@@ -38,7 +42,9 @@ pub fn parse(text: Str) -> Experiment {
       if input.skip_to_token() is none { continue }
       {
         keyword = read_keyword(edit input)
-        if (keyword is :quantity) == is_first_pass { experiment.read_line(keyword, edit input) }
+        if (keyword is :quantity) == is_first_pass {
+          experiment.read_line(keyword, edit input, at + 1)
+        }
       } catch e {
         fail Mistake { line: at + 1, message: e.message }
       }
@@ -79,10 +85,11 @@ fn read_keyword(edit input: Scanner) -> Keyword {
   )
 }
 
-fn Experiment.read_line(edit self, keyword: Keyword, edit input: Scanner) {
+fn Experiment.read_line(edit self, keyword: Keyword, edit input: Scanner, line: Int) {
   match keyword {
     :quantity => @read_quantity(edit input)
     :prefer => for at in @read_positions(edit input) { _ = @favorites.push_unique(at) }
+    :combination => @read_combination(edit input, line)
     :same => for at in @read_positions(edit input) { @give(at, Scale.one(), input) }
     :scale => {
       at = @read_position(edit input)
@@ -96,7 +103,7 @@ fn Experiment.read_line(edit self, keyword: Keyword, edit input: Scanner) {
 
 fn Experiment.read_quantity(edit self, edit input: Scanner) {
   name = formula.read_name(edit input)
-  if @position_of(name) is not none { fail input.error("{name} is listed twice") }
+  @check_is_new(name, input)
   @quantities.push(Quantity { name, powers: read_powers(edit input) })
 }
 
@@ -115,6 +122,38 @@ fn read_powers(edit input: Scanner) -> List<Ratio> {
   }
 
   powers
+}
+
+fn Experiment.read_combination(edit self, edit input: Scanner, line: Int) {
+  name = formula.read_name(edit input)
+  @check_is_new(name, input)
+  input.expect_token("=")
+  var exponents = List.filled(@quantities.size, Ratio.from_int(0))
+  for factor in formula.read(edit input) {
+    :name(quantity) = factor.base else fail input.error("a combination can't have a number in it")
+    at = @position_of(quantity) else fail input.error("no quantity is named {quantity}")
+    exponents[at] = exponents[at].add(factor.exponent)
+  }
+
+  if exponents.all(exponent => exponent.is_zero()) { fail input.error("{name} is always 1") }
+  if not exponents.all(exponent => exponent.is_whole()) {
+    fail input.error("raise {name} to a power that makes its exponents whole")
+  }
+
+  @own_combinations.push(OwnCombination {
+    name,
+    exponents: exponents.map(each => each.numerator),
+    line,
+  })
+}
+
+// Whether a quantity or one of the engineer's own combinations has this name.
+pub fn Experiment.uses_name(self, name: Str) -> Bool {
+  @position_of(name) is not none or @own_combinations.any(own => own.name == name)
+}
+
+fn Experiment.check_is_new(self, name: Str, input: Scanner) {
+  if @uses_name(name) { fail input.error("{name} is listed twice") }
 }
 
 fn Experiment.give(edit self, at: Int, scale: Scale, input: Scanner) {

@@ -41,3 +41,13 @@ test "mistakes in what is given are explained" {
   expect mistake_in("scale length 1/4").starts_with("expected")
   expect mistake_in("scale length = 1 500").starts_with("expected")
 }
+
+test "mistakes in a combination are explained" {
+  expect mistake_in("combination speed = length") == "speed is listed twice"
+  expect mistake_in("combination A = speed\ncombination A = length") == "A is listed twice"
+  expect mistake_in("combination A = 2 * speed") == "a combination can't have a number in it"
+  expect mistake_in("combination A = sped") == "no quantity is named sped"
+  expect mistake_in("combination A = speed / speed") == "A is always 1"
+  expect mistake_in("combination A = speed / length^0.5")
+    == "raise A to a power that makes its exponents whole"
+}

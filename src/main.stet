@@ -2,7 +2,7 @@
 import cli
 import io
 import system
-import ./experiment
+import ./experiment { Mistake }
 import ./report
 import ./study
 
@@ -18,6 +18,29 @@ const exit_not_similar: u8 = 1
 const exit_bad_input: u8 = 2
 const exit_output_lost: u8 = 3
 
+data Answer { text: Text, exit_code: u8 }
+
+fn answer(contents: [u8], dropped_names: [Text]) -> Answer {
+  source = contents.utf8() else fail Mistake { line: none, message: "the input isn't UTF-8 text" }
+  described = experiment.parse(source)
+  all = study.combinations_of(described)
+  if dropped_names.first_where(name => not all.any(each => each.name == name)) is some(name) {
+    fail Mistake { line: none, message: "no combination is named {name}" }
+  }
+
+  var text = report.combinations_section(described, all)
+  if not described.has_model() { return Answer { text, exit_code: 0 } }
+
+  setup = described.setup()
+  trial = study.run_trial(setup, all, dropped_names)
+  text += "\n" + report.trial_section(described, trial)
+  for alternative in study.alternatives(setup, all, trial) {
+    text += "\n" + report.alternative_section(described, alternative)
+  }
+
+  Answer { text, exit_code: if trial.outcome is :similar(_) { 0 } else { exit_not_similar } }
+}
+
 fn complain(exit_code: u8, message: Str) -> u8 {
   io.report(exit_code, "similitude: {system.unquoted_line(message)}")
 }
@@ -28,32 +51,14 @@ fn main() -> u8 {
     return complain(exit_bad_input, "{e}")
   }
 
-  text = contents.utf8() else return complain(exit_bad_input, "the input isn't UTF-8 text")
-  described = experiment.parse(text) catch e {
-    place = if e.line is some(line) { "line {line}: " } else { "" }
-    return complain(exit_bad_input, place + e.message)
+  found = answer(contents, options.drop) catch mistake {
+    place = if mistake.line is some(line) { "line {line}: " } else { "" }
+    return complain(exit_bad_input, place + mistake.message)
   }
 
-  all = study.combinations_of(described)
-  if options.drop.first_where(name => not all.any(each => each.name == name)) is some(name) {
-    return complain(exit_bad_input, "no combination is named {name}")
-  }
-
-  var output = report.combinations_section(described, all), exit_code: u8 = 0
-  if described.has_model() {
-    setup = described.setup()
-    trial = study.run_trial(setup, all, options.drop)
-    output += "\n" + report.trial_section(described, trial)
-    for alternative in study.alternatives(setup, all, trial) {
-      output += "\n" + report.alternative_section(described, alternative)
-    }
-
-    if trial.outcome is :not_similar(_) { exit_code = exit_not_similar }
-  }
-
-  io.write_stdout(output) catch e {
+  io.write_stdout(found.text) catch e {
     return complain(exit_output_lost, "the output is incomplete: {e}")
   }
 
-  exit_code
+  found.exit_code
 }

@@ -35,6 +35,29 @@ test "the combinations are listed, from a file or standard input" with scenarios
   expect_run(each("in", "-"), sphere, printed(sphere_combinations))
 }
 
+test "the engineer's own combinations keep their names and forms" with scenarios {
+  name = each("Re", "Pi1")
+  other = if name == "Pi1" { "Pi2" } else { "Pi1" }
+  expected = """
+    Unitless combinations:
+      {name} = viscosity / (speed * length * density)
+      {other} = drag / (speed^2 * length^2 * density)
+    """
+  own = "combination {name} = viscosity / density / speed / length"
+  expect_run("in", sphere + own, printed(expected))
+}
+
+test "an unsuitable combination is refused" with scenarios {
+  (lines, message) = each(
+    ("combination A = speed / length", "line 7: A isn't unitless: its powers of time don't cancel"),
+    (
+      "quantity x 1\ncombination A = x^2\ncombination B = 1/x^3",
+      "line 9: B can be built from the combinations before it",
+    ),
+  )
+  expect_run("in", sphere + lines, refused(message))
+}
+
 test "a quantity that nothing cancels is pointed out" with scenarios {
   pendulum = "quantity period T\nquantity mass M\nquantity length L\nquantity gravity L/T^2"
   expect_run("in", pendulum, printed("""

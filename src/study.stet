@@ -1,7 +1,7 @@
 // Names an experiment's combinations, and tries to match those that the engineer requires.
-import ./combinations
+import ./combinations { Flaw }
 import ./conflicts { Conflict }
-import ./experiment { Experiment }
+import ./experiment { Dimension, Experiment, Mistake, OwnCombination }
 import ./model { Model, Setup, keeps_givens }
 import ./vector { Vector }
 
@@ -12,10 +12,35 @@ pub type Outcome = similar(Model) | not_similar(List<Conflict>)
 
 pub data Trial { required: List<Combination>, dropped: List<Combination>, outcome: Outcome }
 
+// Those that the engineer didn't name are Pi1, Pi2 and so on. No two have the same name.
 pub fn combinations_of(experiment: Experiment) -> List<Combination> {
-  found =
-    combinations.find(experiment.quantities.size, experiment.dimensions(), experiment.favorites)
-  List.filled_by(found.size, at => Combination { name: "Pi{at + 1}", exponents: found[at] })
+  own = experiment.own_combinations
+  found = combinations.find(
+    experiment.quantities.size,
+    experiment.dimensions(),
+    experiment.favorites,
+    own.map(each => each.exponents),
+  ) catch e {
+    fail mistake_in(own[e.at], e.flaw)
+  }
+
+  var names = own.map(each => each.name), number = 0
+  while names.size < found.size {
+    number += 1
+    if not experiment.uses_name("Pi{number}") { names.push("Pi{number}") }
+  }
+
+  List.filled_by(found.size, at => Combination { name: names[at], exponents: found[at] })
+}
+
+fn mistake_in(own: OwnCombination, flaw: Flaw) -> Mistake {
+  message = match flaw {
+    :has_units(at) =>
+      "{own.name} isn't unitless: its powers of {Dimension.all[at].name} don't cancel"
+    :is_redundant => "{own.name} can be built from the combinations before it"
+  }
+
+  Mistake { line: own.line, message }
 }
 
 // Tries to match every combination whose name isn't in `dropped_names`.
@@ -52,7 +77,7 @@ pub fn alternatives(setup: Setup, all: [Combination], trial: Trial) -> List<Alte
   in_conflict = found.flat_map(conflict => conflict.members())
   Set.of(in_conflict).keys().sorted().map(at => {
     name = trial.required[at].name
-    Alternative { name, trial: run_trial(setup, all, already_dropped + [name]) }
+    Alternative { name, trial: run_trial(setup, all, copy already_dropped + [name]) }
   })
 }
 
