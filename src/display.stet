@@ -12,6 +12,9 @@ pub fn both(scale: Scale) -> Text {
   if rounded(scale) is some(digits) and text.to_int() is none { "{text} ~ {digits}" } else { text }
 }
 
+// Returns the rounded value, or the exact one if it can't be rounded.
+pub fn brief(scale: Scale) -> Text { rounded(scale) else exact(scale) }
+
 // Returns the exact value, as in `1/4`, `(1/20)^(3/2)` or `4 * x / y`.
 pub fn exact(scale: Scale) -> Text {
   numbers = scale.factors.filter(factor => factor.base is :number(_))

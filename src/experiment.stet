@@ -12,9 +12,13 @@ pub table Dimension | symbol: Str {
   time              | "T"
 }
 
+// The unit is only a label, which may be empty. A model's value has the real one's unit.
+pub data Measurement { value: Scale, unit: Text }
+
 pub data Quantity {
   name: Text,
-  powers: List<Ratio>,   // one for each Dimension
+  powers: List<Ratio>,  // one for each Dimension
+  real: Measurement?,
   given: Scale? = none,  // the model's value over the real one, if the engineer has fixed it
 }
 
@@ -30,7 +34,7 @@ pub type Experiment {
 pub data Mistake { line: Int?, message: Text }
 
 // The word that a line begins with.
-type Keyword = quantity | prefer | combination | scale | same
+type Keyword = quantity | prefer | combination | scale | same | model
 
 pub fn parse(text: Str) -> Experiment {
   var experiment = Experiment {}
@@ -96,6 +100,7 @@ fn Experiment.read_line(edit self, keyword: Keyword, edit input: Scanner, line: 
       input.expect_token("=")
       @give(at, read_number(edit input), input)
     }
+    :model => @read_model_value(edit input)
   }
 
   input.expect_end()
@@ -104,7 +109,9 @@ fn Experiment.read_line(edit self, keyword: Keyword, edit input: Scanner, line: 
 fn Experiment.read_quantity(edit self, edit input: Scanner) {
   name = formula.read_name(edit input)
   @check_is_new(name, input)
-  @quantities.push(Quantity { name, powers: read_powers(edit input) })
+  powers = read_powers(edit input)
+  real = if input.eat_token("=") { some(read_measurement(edit input)) } else { none }
+  @quantities.push(Quantity { name, powers, real })
 }
 
 fn read_powers(edit input: Scanner) -> List<Ratio> {
@@ -156,6 +163,19 @@ fn Experiment.check_is_new(self, name: Str, input: Scanner) {
   if @uses_name(name) { fail input.error("{name} is listed twice") }
 }
 
+fn Experiment.read_model_value(edit self, edit input: Scanner) {
+  at = @read_position(edit input)
+  input.expect_token("=")
+  measured = read_measurement(edit input)
+  Quantity { name, real: some(real), .. } = @quantities[at]
+    else fail input.error("{@quantities[at].name} needs a real value to compare this with")
+  if not measured.unit.is_empty() and measured.unit != real.unit {
+    fail input.error("units aren't converted, so {name} needs the same unit as its real value")
+  }
+
+  @give(at, measured.value.divided_by(real.value), input)
+}
+
 fn Experiment.give(edit self, at: Int, scale: Scale, input: Scanner) {
   edit quantity = @quantities[at]
   if quantity.given is not none {
@@ -165,10 +185,20 @@ fn Experiment.give(edit self, at: Int, scale: Scale, input: Scanner) {
   quantity.given = scale
 }
 
+fn read_measurement(edit input: Scanner) -> Measurement {
+  value = read_number(edit input)
+  if not input.eat_token("[") { return Measurement { value, unit: "" } }
+  unit = input.eat_until(']').trim()
+  input.expect_token("]")
+  Measurement { value, unit }
+}
+
 fn read_number(edit input: Scanner) -> Scale {
   factors = formula.read(edit input)
   for factor in factors {
-    if factor.base is :name(name) { fail input.error("expected a number, but found {name}") }
+    if factor.base is :name(name) {
+      fail input.error("expected a number, but found {name} (a unit goes in brackets, as in [m/s])")
+    }
   }
 
   Scale.of(factors)

@@ -36,7 +36,8 @@ test "mistakes in quantities and favorites are explained" {
 
 test "mistakes in what is given are explained" {
   expect mistake_in("scale length = 0") == "a number has to be above zero"
-  expect mistake_in("scale length = speed / speed") == "expected a number, but found speed"
+  expect mistake_in("scale length = speed / speed")
+    == "expected a number, but found speed (a unit goes in brackets, as in [m/s])"
   expect mistake_in("same length\nscale length = 2") == "the model's length is given twice"
   expect mistake_in("scale length 1/4").starts_with("expected")
   expect mistake_in("scale length = 1 500").starts_with("expected")
@@ -50,4 +51,13 @@ test "mistakes in a combination are explained" {
   expect mistake_in("combination A = speed / speed") == "A is always 1"
   expect mistake_in("combination A = speed / length^0.5")
     == "raise A to a power that makes its exponents whole"
+}
+
+test "a model's value needs a real one in the same unit" {
+  expect mistake_in("model speed = 3") == "speed needs a real value to compare this with"
+  expect mistake_in("quantity x L = 3 [m]\nmodel x = 30 [cm]")
+    == "units aren't converted, so x needs the same unit as its real value"
+  expect mistake_in("quantity x L = 3 [m]\nmodel x = 30 {each("", "[ m ]")}") == "nothing"
+  expect mistake_in("quantity x L = 3 m").starts_with("expected a number, but found m")
+  expect mistake_in("quantity x L = 3 [m").starts_with("expected")
 }

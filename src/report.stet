@@ -3,11 +3,11 @@ import big { Integer }
 import unicode
 import ./conflicts { Conflict }
 import ./display
-import ./experiment { Experiment }
+import ./experiment { Experiment, Quantity }
 import ./formula { Factor }
 import ./model { Model }
 import ./ratio { Ratio }
-import ./scale
+import ./scale { Scale }
 import ./study { Alternative, Combination, Trial }
 
 pub fn combinations_section(experiment: Experiment, all: [Combination]) -> Text {
@@ -64,14 +64,14 @@ fn verdict(trial: Trial) -> Text {
 }
 
 fn settings(experiment: Experiment, trial: Trial, model: Model) -> Text {
-  var rows: List<List<Text>> = [["Quantity", "Setting", "Scale (model/real)"]]
+  var heading: List<Text> = ["Quantity", "Setting", "Scale (model/real)"]
+  if experiment.quantities.any(quantity => quantity.real is not none) {
+    heading += ["Real", "Model", "Unit"]
+  }
+
+  var rows: List<List<Text>> = [heading]
   for at, quantity in experiment.quantities {
-    if model.free.has(at) {
-      rows.push([quantity.name, "free", "any"])
-    } else {
-      source = if quantity.given is none { "solved" } else { "given" }
-      rows.push([quantity.name, source, display.both(model.scales[at])])
-    }
+    rows.push(settings_row(quantity, model.scales[at], is_free: model.free.has(at)))
   }
 
   var text = unicode.format_table(rows, [])
@@ -81,6 +81,14 @@ fn settings(experiment: Experiment, trial: Trial, model: Model) -> Text {
   }
 
   text
+}
+
+fn settings_row(quantity: Quantity, factor: Scale, is_free: Bool) -> List<Text> {
+  source = if is_free { "free" } else if quantity.given is none { "solved" } else { "given" }
+  row: List<Text> = [quantity.name, source, if is_free { "any" } else { display.both(factor) }]
+  real = quantity.real else return row
+  in_model = if is_free { "any" } else { display.brief(real.value.times(factor)) }
+  row + [display.brief(real.value), in_model, real.unit]
 }
 
 fn explanation(experiment: Experiment, trial: Trial, conflict: Conflict) -> Text {
