@@ -56,7 +56,7 @@ fn main() -> u8 {
     return complain(exit_bad_input, place + mistake.message)
   }
 
-  io.write_stdout(found.text) catch e {
+  io.with_stdout(add => add(found.text)) catch e {
     return complain(exit_output_lost, "the output is incomplete: {e}")
   }
 
