@@ -1,4 +1,5 @@
 // These tests run the real main on a simulated machine.
+import tasks
 import server/scenarios { CommandResult, run_command }
 
 fn expect_run(arguments: Str, input: Str, expected: CommandResult) {
@@ -245,4 +246,20 @@ test "bad input is refused" with scenarios {
     ("in --drop Pi2", "quantity angle 1", "no combination is named Pi2"),
   )
   expect_run(arguments, input, refused(message))
+}
+
+// Changes one byte of an input that has every kind of line, or cuts the input off there.
+test "damaged input is answered or refused, with no crash or hang" (position: u16, new_byte: u8?) {
+  text = """
+    quantity force M L^(2/2) T^-2 = 1.5e13 [N]  # a comment
+    {wing}
+    combination Re = speed length / (viscosity)
+    model force = 2^0.5 * 1:3 [N]
+    """
+  var input = copy text.bytes
+  at = Int(position) % input.size
+  if new_byte is some(byte) { input[at] = byte } else { input.truncate(at) }
+  _ = tasks.isolated(limits: tasks.Limits { cpu: :total(5s), memory: 1 << 28 }, () => {
+    answer(input, []).exit_code catch _ { exit_bad_input }
+  })
 }
