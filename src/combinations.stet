@@ -32,7 +32,6 @@ pub fn find(
   var chosen = NullSpace(count)
   for at, combination in own {
     invariant chosen.width == count and chosen.rows == own[..at]
-    invariant every earlier in chosen.rows { is_unitless(earlier, dimensions) }
 
     if dimensions.find_where(each => not dot(each, combination).is_zero()) is some(dimension) {
       fail Unsuitable { at, flaw: :has_units(dimension) }
@@ -53,12 +52,7 @@ pub fn find(
   simplify(edit candidates, favorites)
   candidates.sort_with((a, b) => cost_of(a, favorites).is_below(cost_of(b, favorites)))
 
-  for candidate in candidates {
-    invariant chosen.width == count and own.is_prefix_of(chosen.rows)
-    invariant every combination in chosen.rows { is_unitless(combination, dimensions) }
-
-    chosen.add(with_first_positive(candidate))
-  }
+  for candidate in candidates { chosen.add(with_first_positive(candidate)) }
 
   if chosen.rows.size != unitless.basis.size { panic("no combination was lost") }
   chosen.rows

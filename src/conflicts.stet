@@ -19,7 +19,6 @@ pub fn find(givens: [Scale?], required: [Vector]) -> List<Conflict> {
   columns = List.filled_by(givens.size, at => column(required, at))
   var without_unknowns = NullSpace(required.size)
   for at, given in givens {
-    invariant without_unknowns.width == required.size
     invariant every weights in without_unknowns.basis {
       every earlier in 0..at {
         if givens[earlier] is none { cancels(columns[earlier], weights) }

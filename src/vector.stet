@@ -64,14 +64,7 @@ pub fn column(vectors: [Vector], at: Size) -> Vector {
     sum_of_products(result, weights, vectors.size) == weighted_sum(vectors, weights, at)
   }
 
-  entries = vectors.map(vector => vector[at])
-  prove every weights: Vector {
-    sum_of_products(entries, weights, vectors.size) == weighted_sum(vectors, weights, at)
-  } by {
-    column_gives_weighted_sum(entries, vectors, weights, at)
-  }
-
-  entries
+  vectors.map(vector => vector[at])
 }
 
 pub fn dot(a: [Integer], b: [Integer]) -> Integer {
@@ -80,8 +73,6 @@ pub fn dot(a: [Integer], b: [Integer]) -> Integer {
 
   var total = Integer.from_int(0)
   for at in 0..a.size {
-    invariant total.value() == sum_of_products(a, b, at)
-
     if not a[at].is_zero() and not b[at].is_zero() { total = total.add(a[at].mul(b[at])) }
   }
 

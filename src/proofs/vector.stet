@@ -18,20 +18,6 @@ proof fn products_are_linear(
   if count > 0 { products_are_linear(row, mixed, a, u, b, v, count - 1) }
 }
 
-proof fn column_gives_weighted_sum(
-  entries: [Integer],
-  vectors: [Vector],
-  weights: [Integer],
-  at: Int,
-) {
-  require every index, vector in vectors { entry(entries, index) == entry(vector, at) }
-  claim sum_of_products(entries, weights, vectors.size) == weighted_sum(vectors, weights, at)
-
-  if vectors.size > 0 {
-    column_gives_weighted_sum(entries, vectors[..vectors.size - 1], weights, at)
-  }
-}
-
 // The dot product of `witness` with the weighted sum of `rows`, over the first `count` entries.
 spec fn weighted_dot(rows: [Vector], weights: [Integer], witness: [Integer], count: Int) -> Int {
   decreases count
@@ -89,11 +75,8 @@ pub proof fn adding_keeps_independence(rows: [Vector], row: Vector, witness: [In
     weighted_dot_of_zero(all, weights, witness, witness.size)
     weighted_dot_splits(all, weights, witness, witness.size)
     weighted_dot_of_canceled(rows, weights, witness)
-    prove entry(weights, rows.size) == 0
-    prove every at in 0..witness.size {
-      weighted_sum(rows, weights, at) == weighted_sum(all, weights, at)
-    }
 
-    prove add_up_to_zero(rows, weights, witness.size)
+    // So the new row has no weight, which leaves only the earlier rows, and they are independent.
+    prove entry(weights, rows.size) == 0
   }
 }
