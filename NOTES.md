@@ -20,8 +20,8 @@
 ## Other rules
 - A combination that the program finds has its first-listed quantity above the fraction bar.
 - If there's a choice of which settings to leave free, the favorites are, best first.
-- The report has one conflict for each combination that can't match along with the ones before it,
-  and not every set that conflicts. Every single drop that would be enough is shown.
+- The report has one conflict for each combination that can't match along with the earlier ones
+  that can, and not every set that conflicts. Every single drop that would be enough is shown.
 - If no combination is required, the model isn't called similar, and the exit code is 0.
 - A quantity's scale can be given only once, even if the two lines would agree.
 - `a / b c` is refused as ambiguous, and so are parentheses nested about 100 deep.
