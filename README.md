@@ -89,7 +89,7 @@ Only tested:
 - Reading the file, which includes scaling fractional powers of M, L and T to whole ones.
 - Writing the report, which is the only place where a scale factor is rounded.
 - That a similar model is found whenever there is one, how far each conflict is from matching, and
-  the advice on what to drop. test/reference.py checks the printed reports of 400 random experiments
+  the advice on what to drop. test/reference.py checks the printed reports of 600 random experiments
   by its own means.
 - That the exponents are small. The search improves two combinations at a time, so now and then a
   slightly smaller set exists.
