@@ -2,10 +2,13 @@
 // and a dimension is a vector with each quantity's power of it.
 import big { Integer, Nat }
 import ./null_space { NullSpace }
-import ./vector { Vector, are_independent, cancels, combine, dot, with_first_positive }
+import ./vector {
+  Numbers, Vector, are_independent, cancels, cancels_all, combine, dot, numbers_of,
+  with_first_positive,
+}
 
 pub spec fn is_unitless(combination: [Integer], dimensions: [Vector]) -> Bool {
-  every dimension in dimensions { cancels(dimension, combination) }
+  every dimension in dimensions { cancels(numbers_of(dimension), combination) }
 }
 
 pub type Flaw = has_units(dimension: Int) | is_redundant
@@ -81,10 +84,8 @@ fn Cost.is_below(self, other: Cost) -> Bool {
 
 // Mixes the combinations with each other, two at a time, for as long as that lowers their costs.
 fn simplify(edit combinations: List<Vector>, favorites: [Int]) {
-  claim every row: Vector {
-    if every each in old combinations { cancels(row, each) } {
-      every each in combinations { cancels(row, each) }
-    }
+  claim every row: Numbers {
+    cancels_all(row, combinations) == cancels_all(row, old combinations)
   }
 
   // Huge exponents could shrink by tiny steps almost forever, so the passes are limited. This
@@ -111,9 +112,9 @@ fn simplify(edit combinations: List<Vector>, favorites: [Int]) {
 // cost is lowest where some exponent reaches zero, so only those mixes and the whole multiples on
 // each side of them are tried.
 fn simpler_mix(combination: Vector, other: Vector, favorites: [Int]) -> Vector? {
-  claim every row: Vector {
-    if result is some(mix) and cancels(row, combination) and cancels(row, other) {
-      cancels(row, mix)
+  claim every row: Numbers {
+    if result is some(mix) and cancels(row, other) {
+      cancels(row, mix) == cancels(row, combination)
     }
   }
 

@@ -1,7 +1,7 @@
 // Explains why the required combinations can't all match.
 import ./null_space { NullSpace }
 import ./scale { Scale, product }
-import ./vector { Vector, cancels, column, dot, weighted_sum, with_first_positive }
+import ./vector { Vector, cancels, column, dot, numbers_of, weighted_sum, with_first_positive }
 
 // A product of required combinations in which only given quantities are left. If they all matched,
 // the product would too. But the givens settle its scale, and that isn't 1.
@@ -21,7 +21,7 @@ pub fn find(givens: [Scale?], required: [Vector]) -> List<Conflict> {
   for at, given in givens {
     invariant every weights in without_unknowns.basis {
       every earlier in 0..at {
-        if givens[earlier] is none { cancels(columns[earlier], weights) }
+        if givens[earlier] is none { cancels(numbers_of(columns[earlier]), weights) }
       }
     }
 
@@ -50,7 +50,7 @@ spec fn is_real(conflict: Conflict, givens: [Scale?], required: [Vector]) -> Boo
     and conflict.exponents.size == givens.size
     and conflict.scale.factors.size > 0
     and every at, exponent in conflict.exponents {
-      exponent.value() == weighted_sum(required, conflict.weights, at)
+      exponent.value() == weighted_sum(required, numbers_of(conflict.weights), at)
         and (givens[at] is not none or exponent.value() == 0)
     }
 }

@@ -1,6 +1,7 @@
 // Exact elimination. Finding combinations, conflicts and settings all come down to this.
 import ./vector {
-  Vector, adding_keeps_independence, are_independent, cancels, combine, dot, unit_vector,
+  Numbers, Vector, adding_keeps_independence, are_independent, canceling_is_mutual, cancels,
+  cancels_all, combine, dot, numbers_of, products_commute, unit_vector,
 }
 
 // The vectors that cancel every row that has been added.
@@ -15,9 +16,7 @@ pub type NullSpace {
 }
   claim @rows.size + @basis.size == @width
   claim every vector in @basis { vector.size == @width }
-  claim every vector in @basis {
-    every row in @rows { cancels(row, vector) }
-  }
+  claim every row in @rows { cancels_all(numbers_of(row), @basis) }
   claim are_independent(@rows, @width)
 
 // `order` lists each position once.
@@ -34,16 +33,19 @@ pub fn NullSpace.add(edit self, row: Vector) -> ignorable Bool {
   require row.size == @width
   claim @width == old @width
   claim @rows == if result { old @rows + [row] } else { old @rows }
-  claim every vector in @basis { cancels(row, vector) }
-  claim every other: Vector {
-    if every vector in old @basis { cancels(other, vector) } {
-      every vector in @basis { cancels(other, vector) }
-    }
+  claim cancels_all(numbers_of(row), @basis)
+  claim every other: Numbers {
+    if cancels_all(other, old @basis) { cancels_all(other, @basis) }
   }
 
   pivot_at = @basis.find_where(vector => not dot(row, vector).is_zero()) else return false
   pivot = @basis.remove(pivot_at)
-  proof adding_keeps_independence(@rows, row, pivot)
+  proof {
+    canceling_is_mutual(pivot, @rows)
+    products_commute(row, pivot, @width)
+    adding_keeps_independence(@rows, row, numbers_of(pivot))
+  }
+
   @basis = @basis.map(vector => eliminate(vector, pivot, row))
   @rows.push(row)
   true
@@ -51,8 +53,8 @@ pub fn NullSpace.add(edit self, row: Vector) -> ignorable Bool {
 
 // Mixes just enough of `pivot` into `vector` to cancel `row`.
 fn eliminate(vector: Vector, pivot: Vector, row: Vector) -> Vector {
-  claim cancels(row, result)
-  claim every other: Vector {
+  claim cancels(numbers_of(row), result)
+  claim every other: Numbers {
     if cancels(other, vector) and cancels(other, pivot) { cancels(other, result) }
   }
 

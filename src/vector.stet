@@ -10,37 +10,55 @@ pub spec fn entry(vector: [Integer], at: Int) -> Int {
   if 0 <= at < vector.size { vector[at].value() } else { 0 }
 }
 
+// A vector for claims. Unlike a Vector, a proof can make one out of any numbers that it works out.
+pub spec data Numbers { items: List<Int> }
+
+pub spec fn Numbers.at(self, at: Int) -> Int {
+  if 0 <= at < @items.size { @items[at] } else { 0 }
+}
+
+pub spec fn numbers_of(vector: [Integer]) -> Numbers {
+  claim result.items.size == vector.size
+  claim every at in 0..vector.size { result.items[at] == vector[at].value() }
+
+  Numbers { items: vector.map(number => number.value()) }
+}
+
 // The sum of the products of the first `count` entries.
-pub spec fn sum_of_products(a: [Integer], b: [Integer], count: Int) -> Int {
+pub spec fn sum_of_products(a: Numbers, b: [Integer], count: Int) -> Int {
   decreases count
 
   if count <= 0 { return 0 }
-  sum_of_products(a, b, count - 1) + entry(a, count - 1) * entry(b, count - 1)
+  sum_of_products(a, b, count - 1) + a.at(count - 1) * entry(b, count - 1)
 }
 
 // Whether `exponents` cancel out what `row` counts. If `row` has each quantity's power of mass,
 // this says that the product of the quantities, raised to those exponents, has no mass.
-pub spec fn cancels(row: [Integer], exponents: [Integer]) -> Bool {
-  exponents.size == row.size and sum_of_products(row, exponents, row.size) == 0
+pub spec fn cancels(row: Numbers, exponents: [Integer]) -> Bool {
+  exponents.size == row.items.size and sum_of_products(row, exponents, exponents.size) == 0
+}
+
+pub spec fn cancels_all(row: Numbers, vectors: [Vector]) -> Bool {
+  every vector in vectors { cancels(row, vector) }
 }
 
 // The entry at `at` of the vector that adds up each of `vectors` times its weight.
-pub spec fn weighted_sum(vectors: [Vector], weights: [Integer], at: Int) -> Int {
+pub spec fn weighted_sum(vectors: [Vector], weights: Numbers, at: Int) -> Int {
   last = vectors.last() else return 0
   earlier = vectors[..vectors.size - 1]
-  weighted_sum(earlier, weights, at) + entry(weights, earlier.size) * entry(last, at)
+  weighted_sum(earlier, weights, at) + weights.at(earlier.size) * entry(last, at)
 }
 
-pub spec fn add_up_to_zero(vectors: [Vector], weights: [Integer], width: Int) -> Bool {
+pub spec fn add_up_to_zero(vectors: [Vector], weights: Numbers, width: Int) -> Bool {
   every at in 0..width { weighted_sum(vectors, weights, at) == 0 }
 }
 
 // Whether none of the vectors can be built from the others: only weights that are all zero make
 // them add up to zero. Fractional weights are covered too, since they can be scaled to whole ones.
 pub spec fn are_independent(vectors: [Vector], width: Int) -> Bool {
-  every weights: Vector {
+  every weights: Numbers {
     if add_up_to_zero(vectors, weights, width) {
-      every at in 0..vectors.size { entry(weights, at) == 0 }
+      every at in 0..vectors.size { weights.at(at) == 0 }
     }
   }
 }
@@ -61,7 +79,8 @@ pub fn unit_vector(size: Size, one_at: Int) -> Vector {
 pub fn column(vectors: [Vector], at: Size) -> Vector {
   claim result.size == vectors.size
   claim every weights: Vector {
-    sum_of_products(result, weights, vectors.size) == weighted_sum(vectors, weights, at)
+    sum_of_products(numbers_of(result), weights, vectors.size)
+      == weighted_sum(vectors, numbers_of(weights), at)
   }
 
   vectors.map(vector => vector[at])
@@ -69,7 +88,7 @@ pub fn column(vectors: [Vector], at: Size) -> Vector {
 
 pub fn dot(a: [Integer], b: [Integer]) -> Integer {
   require a.size == b.size
-  claim result.value() == sum_of_products(a, b, a.size)
+  claim result.value() == sum_of_products(numbers_of(a), b, a.size)
 
   var total = Integer.from_int(0)
   for at in 0..a.size {
@@ -83,16 +102,15 @@ pub fn dot(a: [Integer], b: [Integer]) -> Integer {
 pub fn combine(a: Integer, u: [Integer], b: Integer, v: [Integer]) -> Vector {
   require u.size == v.size
   claim result.size == u.size
-  claim every row: Vector {
-    if row.size == u.size
+  claim every row: Numbers {
+    cancels(row, result)
+      == (row.items.size == u.size
         and a.value() * sum_of_products(row, u, u.size)
-          == b.value() * sum_of_products(row, v, u.size) {
-      cancels(row, result)
-    }
+          == b.value() * sum_of_products(row, v, u.size))
   }
 
   mixed = List.filled_by(u.size, at => a.mul(u[at]).sub(b.mul(v[at])))
-  prove every row: Vector {
+  prove every row: Numbers {
     sum_of_products(row, mixed, u.size)
       == a.value() * sum_of_products(row, u, u.size) - b.value() * sum_of_products(row, v, u.size)
   } by {
@@ -105,9 +123,7 @@ pub fn combine(a: Integer, u: [Integer], b: Integer, v: [Integer]) -> Vector {
 // Returns the vector or its negative, whichever begins with a positive entry after any zeros.
 pub fn with_first_positive(vector: Vector) -> Vector {
   claim result.size == vector.size
-  claim every row: Vector {
-    if cancels(row, vector) { cancels(row, result) }
-  }
+  claim every row: Numbers { cancels(row, result) == cancels(row, vector) }
 
   first = vector.first_where(number => not number.is_zero()) else return vector
   combine(Integer.from_int(first.sign()), vector, Integer.from_int(0), vector)
@@ -115,9 +131,7 @@ pub fn with_first_positive(vector: Vector) -> Vector {
 
 fn in_lowest_terms(take vector: Vector) -> Vector {
   claim result.size == (old vector).size
-  claim every row: Vector {
-    if cancels(row, old vector) { cancels(row, result) }
-  }
+  claim every row: Numbers { cancels(row, result) == cancels(row, old vector) }
 
   var common = Nat.zero()
   for number in vector {
@@ -127,7 +141,7 @@ fn in_lowest_terms(take vector: Vector) -> Vector {
   if common.bit_length() <= 1 { return vector }
   divisor = common.to_integer()
   reduced = vector.map(number => divide_exactly(number, divisor))
-  prove every row: Vector {
+  prove every row: Numbers {
     sum_of_products(row, vector, vector.size)
       == divisor.value() * sum_of_products(row, reduced, vector.size)
   } by {
