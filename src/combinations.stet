@@ -3,12 +3,31 @@
 import big { Integer, Nat }
 import ./null_space { NullSpace }
 import ./vector {
-  Numbers, Vector, are_independent, cancels, cancels_all, combine, dot, numbers_of,
-  with_first_positive,
+  Numbers, Vector, can_be_built, canceling_is_mutual, cancels_what_is_built, are_independent,
+  cancels, cancels_all, combine, dot, numbers_of, with_first_positive,
 }
 
 pub spec fn is_unitless(combination: [Integer], dimensions: [Vector]) -> Bool {
   every dimension in dimensions { cancels(numbers_of(dimension), combination) }
+}
+
+// Whether every unitless product of `count` quantities can be built from the combinations.
+pub spec fn is_complete(combinations: [Vector], dimensions: [Vector], count: Int) -> Bool {
+  every product: Numbers {
+    if product.items.size == count and cancels_all(product, dimensions) {
+      can_be_built(product, combinations)
+    }
+  }
+}
+
+// Whether changing the quantities by these powers of some number leaves every unitless product
+// alone.
+spec fn changes_nothing(change: Vector, dimensions: [Vector]) -> Bool {
+  every product: Numbers {
+    if product.items.size == change.size and cancels_all(product, dimensions) {
+      cancels(product, change)
+    }
+  }
 }
 
 pub type Flaw = has_units(dimension: Int) | is_redundant
@@ -30,6 +49,17 @@ pub fn find(
   }
 
   claim if succeeds { are_independent(result, count) and own.is_prefix_of(result) }
+  claim if succeeds { is_complete(result, dimensions, count) }
+
+  // Nothing is refused without a reason.
+  claim if fails Unsuitable { at, flaw } {
+    0 <= at < own.size and match flaw {
+      :has_units(dimension) =>
+        0 <= dimension < dimensions.size and not cancels(numbers_of(dimensions[dimension]), own[at])
+      :is_redundant => can_be_built(numbers_of(own[at]), own[..at])
+    }
+  }
+
   claim if own.is_empty() { succeeds }
 
   var chosen = NullSpace(count)
@@ -43,10 +73,50 @@ pub fn find(
     if not chosen.add(combination) { fail Unsuitable { at, flaw: :is_redundant } }
   }
 
+  candidates = candidates_of(count, dimensions, favorites)
+  for at, candidate in candidates {
+    invariant chosen.width == count
+    invariant every added in candidates[..at] { cancels_all(numbers_of(added), chosen.basis) }
+
+    combination = with_first_positive(candidate)
+    chosen.add(combination)
+    proof {
+      canceling_is_mutual(combination, chosen.basis)
+      canceling_is_mutual(candidate, chosen.basis)
+    }
+  }
+
+  // A unitless product cancels the basis that is left, so the chosen rows can build it.
+  prove every product: Numbers {
+    if product.items.size == count and cancels_all(product, dimensions) {
+      cancels_all(product, chosen.basis)
+    }
+  } by {
+    prove every vector in chosen.basis { cancels(product, vector) } by {
+      canceling_is_mutual(vector, candidates)
+    }
+  }
+
+  chosen.rows
+}
+
+// Returns a full set of combinations, simplest first, without regard to the engineer's own.
+fn candidates_of(count: Size, dimensions: [Vector], favorites: [Int]) -> List<Vector> {
+  claim every combination in result { is_unitless(combination, dimensions) }
+
+  // A change to the quantities that leaves these alone leaves every unitless product alone.
+  claim every change: Vector {
+    if change.size == count and cancels_all(numbers_of(change), result) {
+      changes_nothing(change, dimensions)
+    }
+  }
+
   others = List.filled_by(count, at => at).filter(at => not favorites.has(at))
   var unitless = NullSpace.in_order(copy favorites + others)
+  if unitless.width != count { panic("each favorite is a different quantity") }
   for at, dimension in dimensions {
     invariant every vector in unitless.basis { is_unitless(vector, dimensions[..at]) }
+    invariant every row in unitless.rows { dimensions.has(row) }
 
     unitless.add(dimension)
   }
@@ -55,10 +125,22 @@ pub fn find(
   simplify(edit candidates, favorites)
   candidates.sort_with((a, b) => cost_of(a, favorites).is_below(cost_of(b, favorites)))
 
-  for candidate in candidates { chosen.add(with_first_positive(candidate)) }
+  prove every change: Vector {
+    if change.size == count and cancels_all(numbers_of(change), candidates) {
+      changes_nothing(change, dimensions)
+    }
+  } by {
+    prove cancels_all(numbers_of(change), unitless.basis)
+    prove every product: Numbers {
+      if product.items.size == count and cancels_all(product, dimensions) {
+        cancels(product, change)
+      }
+    } by {
+      cancels_what_is_built(product, unitless.rows, change)
+    }
+  }
 
-  if chosen.rows.size != unitless.basis.size { panic("no combination was lost") }
-  chosen.rows
+  candidates
 }
 
 // How complicated a combination is. Both are sums of exponents, without their signs.

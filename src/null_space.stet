@@ -1,7 +1,8 @@
 // Exact elimination. Finding combinations, conflicts and settings all come down to this.
 import ./vector {
   Numbers, Vector, adding_keeps_independence, are_independent, canceling_is_mutual, cancels,
-  cancels_all, combine, dot, numbers_of, products_commute, unit_vector,
+  cancels_all, combine, dot, numbers_of, products_commute, unit_vector, can_be_built, explains,
+  proportional_can_be_built, sum_of_products, zero_needs_nothing,
 }
 
 // The vectors that cancel every row that has been added.
@@ -19,9 +20,22 @@ pub type NullSpace {
   claim every row in @rows { cancels_all(numbers_of(row), @basis) }
   claim are_independent(@rows, @width)
 
+  // The basis is complete: it leaves nothing else that cancels it, but what the rows can build.
+  claim explains(@rows, @basis, @width)
+
 // `order` lists each position once.
 pub fn NullSpace.in_order(order: [Int]) -> NullSpace {
-  NullSpace { width: order.size, basis: order.map(at => unit_vector(order.size, at)) }
+  require every at in 0..order.size { order.has(at) }
+
+  basis = order.map(at => unit_vector(order.size, at))
+  prove every target: Numbers {
+    if target.items.size == order.size and cancels_all(target, basis) { can_be_built(target, []) }
+  } by {
+    prove every place, at in order { cancels(target, basis[place]) and target.at(at) == 0 }
+    zero_needs_nothing(target)
+  }
+
+  NullSpace { width: order.size, basis }
 }
 
 pub fn NullSpace.new(width: Size) -> NullSpace {
@@ -33,6 +47,7 @@ pub fn NullSpace.add(edit self, row: Vector) -> ignorable Bool {
   require row.size == @width
   claim @width == old @width
   claim @rows == if result { old @rows + [row] } else { old @rows }
+  claim result or can_be_built(numbers_of(row), @rows)
   claim cancels_all(numbers_of(row), @basis)
   claim every other: Numbers {
     if cancels_all(other, old @basis) { cancels_all(other, @basis) }
@@ -46,7 +61,24 @@ pub fn NullSpace.add(edit self, row: Vector) -> ignorable Bool {
     adding_keeps_independence(@rows, row, numbers_of(pivot))
   }
 
+  spec rest = @basis
   @basis = @basis.map(vector => eliminate(vector, pivot, row))
+  prove every target: Numbers {
+    if target.items.size == @width and cancels_all(target, @basis) {
+      can_be_built(target, @rows + [row])
+    }
+  } by {
+    a = sum_of_products(numbers_of(row), pivot, @width)
+    b = sum_of_products(target, pivot, @width)
+    prove every at, vector in rest {
+      cancels(target, @basis[at])
+        and a * sum_of_products(target, vector, @width)
+          == b * sum_of_products(numbers_of(row), vector, @width)
+    }
+
+    proportional_can_be_built(@rows, old @basis, a, target, b, row)
+  }
+
   @rows.push(row)
   true
 }
@@ -56,6 +88,14 @@ fn eliminate(vector: Vector, pivot: Vector, row: Vector) -> Vector {
   claim cancels(numbers_of(row), result)
   claim every other: Numbers {
     if cancels(other, vector) and cancels(other, pivot) { cancels(other, result) }
+  }
+
+  claim every other: Numbers {
+    if cancels(other, result) {
+      sum_of_products(numbers_of(row), pivot, row.size) * sum_of_products(other, vector, row.size)
+        == sum_of_products(other, pivot, row.size)
+          * sum_of_products(numbers_of(row), vector, row.size)
+    }
   }
 
   excess = dot(row, vector)

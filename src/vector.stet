@@ -63,15 +63,40 @@ pub spec fn are_independent(vectors: [Vector], width: Int) -> Bool {
   }
 }
 
+// A way to build something from vectors: add them up, each times its weight, and then divide.
+pub spec data Recipe { weights: Numbers, divisor: Int }
+
+pub spec fn Recipe.builds(self, target: Numbers, vectors: [Vector]) -> Bool {
+  @divisor != 0 and every at in 0..target.items.size {
+    weighted_sum(vectors, @weights, at) == @divisor * target.at(at)
+  }
+}
+
+pub spec fn can_be_built(target: Numbers, vectors: [Vector]) -> Bool {
+  any recipe: Recipe { recipe.builds(target, vectors) }
+}
+
+// Whether `rows` can build all that cancels `basis`.
+pub spec fn explains(rows: [Vector], basis: [Vector], width: Int) -> Bool {
+  every target: Numbers {
+    if target.items.size == width and cancels_all(target, basis) { can_be_built(target, rows) }
+  }
+}
+
 pub fn vector_of(numbers: [Int]) -> Vector { numbers.map(number => Integer.from_int(number)) }
 
 // Returns a vector that has 1 at one position, and 0 elsewhere.
 pub fn unit_vector(size: Size, one_at: Int) -> Vector {
   require 0 <= one_at < size
   claim result.size == size
+  claim every row: Numbers { sum_of_products(row, result, size) == row.at(one_at) }
 
   var vector = List.filled(size, Integer.from_int(0))
   vector[one_at] = Integer.from_int(1)
+  prove every row: Numbers { sum_of_products(row, vector, size) == row.at(one_at) } by {
+    unit_picks_one(row, vector, one_at, size)
+  }
+
   vector
 }
 
