@@ -2,9 +2,9 @@
 import scan { Scanner }
 import ./formula
 import ./model { Setup }
-import ./ratio { Ratio, in_common_unit }
+import ./ratio { Ratio, in_common_unit, weighted_total }
 import ./scale { Scale }
-import ./vector { Vector }
+import ./vector { Numbers, Vector, cancels, cancels_all }
 
 pub table Dimension | symbol: Str {
   mass              | "M"
@@ -20,6 +20,19 @@ pub data Quantity {
   powers: List<Ratio>,  // one for each Dimension
   real: Measurement?,
   given: Scale? = none,  // the model's value over the real one, if the engineer has fixed it
+} where powers.size == Dimension.all.size
+
+// Whether the quantities, raised to these exponents, have exactly zero mass, length and time. This
+// goes by their powers as the engineer gave them, fractions and all.
+pub spec fn has_no_units(quantities: [Quantity], exponents: Numbers) -> Bool {
+  every dimension in 0..Dimension.all.size { has_none_of(dimension, quantities, exponents) }
+}
+
+spec fn has_none_of(dimension: Int, quantities: [Quantity], exponents: Numbers) -> Bool {
+  require 0 <= dimension < Dimension.all.size
+
+  powers = quantities.map(quantity => quantity.powers[dimension])
+  exponents.items.size == powers.size and weighted_total(powers, exponents, powers.size).above == 0
 }
 
 // A combination that the engineer wrote out.
@@ -65,9 +78,20 @@ pub fn parse(text: Str) -> Experiment {
 // Returns a vector for each dimension, with each quantity's power of it. Each vector is scaled to
 // whole numbers, which doesn't change what cancels it.
 pub fn Experiment.dimensions(self) -> List<Vector> {
-  Dimension.all.map(dimension => {
-    in_common_unit(@quantities.map(quantity => quantity.powers[Int(dimension)])).1
-  })
+  claim every exponents: Numbers {
+    cancels_all(exponents, result) == has_no_units(@quantities, exponents)
+  }
+
+  List.filled_by(Dimension.all.size, dimension => whole_powers(@quantities, dimension))
+}
+
+fn whole_powers(quantities: [Quantity], dimension: Int) -> Vector {
+  require 0 <= dimension < Dimension.all.size
+  claim every exponents: Numbers {
+    cancels(exponents, result) == has_none_of(dimension, quantities, exponents)
+  }
+
+  in_common_unit(quantities.map(quantity => quantity.powers[dimension])).1
 }
 
 pub fn Experiment.setup(self) -> Setup {

@@ -1,9 +1,32 @@
 // Exact fractions, which are used as exponents.
 import big { Integer }
-import ./vector { Vector, divide_exactly }
+import ./vector { Numbers, Vector, divide_exactly, entry, sum_of_products }
+
+part proofs/ratio
 
 // It's always in lowest terms with a positive denominator, so `==` compares values.
 pub type Ratio { pub readonly numerator: Integer, pub readonly denominator: Integer }
+  claim @denominator.value() > 0
+
+// Whether the ratio's value is `above / below`.
+pub spec fn Ratio.comes_to(self, above: Int, below: Int) -> Bool {
+  below != 0 and @numerator.value() * below == above * @denominator.value()
+}
+
+// A fraction for claims, which is never reduced.
+pub spec data Fraction { above: Int, below: Int }
+
+// The sum of the first `count` ratios, each times its weight, by the schoolbook rule.
+pub spec fn weighted_total(ratios: [Ratio], weights: Numbers, count: Int) -> Fraction {
+  decreases count
+  claim result.below > 0
+
+  if not (0 < count <= ratios.size) { return Fraction { above: 0, below: 1 } }
+  earlier = weighted_total(ratios, weights, count - 1)
+  above = weights.at(count - 1) * ratios[count - 1].numerator.value()
+  below = ratios[count - 1].denominator.value()
+  Fraction { above: earlier.above * below + above * earlier.below, below: earlier.below * below }
+}
 
 pub Ratio is Equal
 
@@ -15,6 +38,7 @@ pub Ratio is Shown {
 
 pub fn Ratio.new(numerator: Integer, denominator: Integer) -> Ratio {
   require not denominator.is_zero()
+  claim result.comes_to(numerator.value(), denominator.value())
 
   common = gcd(numerator, denominator).mul_int(denominator.sign())
   Ratio {
@@ -36,21 +60,39 @@ pub fn Ratio.is_whole(self) -> Bool { @denominator.to_int() == 1 }
 pub fn Ratio.sign(self) -> Int { @numerator.sign() }
 
 pub fn Ratio.neg(self) -> Ratio {
+  claim result.comes_to(-@numerator.value(), @denominator.value())
+
   Ratio { numerator: @numerator.neg(), denominator: @denominator }
 }
 
 pub fn Ratio.add(self, other: Ratio) -> Ratio {
+  claim result.comes_to(
+    @numerator.value() * other.denominator.value() + other.numerator.value() * @denominator.value(),
+    @denominator.value() * other.denominator.value(),
+  )
+
   numerator = @numerator.mul(other.denominator).add(other.numerator.mul(@denominator))
   Ratio(numerator, @denominator.mul(other.denominator))
 }
 
 pub fn Ratio.mul(self, other: Ratio) -> Ratio {
+  claim result.comes_to(
+    @numerator.value() * other.numerator.value(),
+    @denominator.value() * other.denominator.value(),
+  )
+
   Ratio(@numerator.mul(other.numerator), @denominator.mul(other.denominator))
 }
 
 // Splits the ratios into the largest positive unit that they share, and how many of it each holds.
 // So 1/2, -3/4 and 0 are 2, -3 and 0 quarters.
 pub fn in_common_unit(ratios: [Ratio]) -> (Ratio, Vector) {
+  claim result.1.size == ratios.size
+  claim every weights: Numbers {
+    (sum_of_products(weights, result.1, ratios.size) == 0)
+      == (weighted_total(ratios, weights, ratios.size).above == 0)
+  }
+
   var numerator = Integer.from_int(0), denominator = Integer.from_int(1)
   for ratio in ratios {
     numerator = gcd(numerator, ratio.numerator)
@@ -63,7 +105,21 @@ pub fn in_common_unit(ratios: [Ratio]) -> (Ratio, Vector) {
     divide_exactly(ratio.numerator.mul(denominator), ratio.denominator.mul(numerator))
   })
 
-  (Ratio(numerator, denominator), counts)
+  unit = Ratio(numerator, denominator)
+  prove every weights: Numbers {
+    (sum_of_products(weights, counts, ratios.size) == 0)
+      == (weighted_total(ratios, weights, ratios.size).above == 0)
+  } by {
+    total_in_units(
+      ratios,
+      counts,
+      Fraction { above: numerator.value(), below: denominator.value() },
+      weights,
+      ratios.size,
+    )
+  }
+
+  (unit, counts)
 }
 
 pub fn gcd(a: Integer, b: Integer) -> Integer { a.magnitude.gcd(b.magnitude).to_integer() }

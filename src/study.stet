@@ -1,11 +1,13 @@
 // Names an experiment's combinations, and tries to match those that the engineer requires.
 import ./combinations { Flaw }
 import ./conflicts { Conflict }
-import ./experiment { Dimension, Experiment, Mistake, OwnCombination }
+import ./experiment { Dimension, Experiment, Mistake, OwnCombination, has_no_units }
 import ./model { Model, Setup, keeps_givens }
-import ./vector { Vector }
+import ./vector { Numbers, Vector, are_independent, can_be_built, canceling_is_mutual, numbers_of }
 
 pub data Combination { name: Text, exponents: Vector }
+
+pub spec fn vectors_of(all: [Combination]) -> List<Vector> { all.map(each => each.exponents) }
 
 // A conflict's members are positions in its trial's `required`.
 pub type Outcome = similar(Model) | not_similar(List<Conflict>)
@@ -14,10 +16,37 @@ pub data Trial { required: List<Combination>, dropped: List<Combination>, outcom
 
 // Those that the engineer didn't name are Pi1, Pi2 and so on. No two have the same name.
 pub fn combinations_of(experiment: Experiment) -> List<Combination> {
+  claim if succeeds {
+    every each in result {
+      has_no_units(experiment.quantities, numbers_of(each.exponents))
+    }
+  }
+
+  claim if succeeds {
+    are_independent(vectors_of(result), experiment.quantities.size)
+  }
+
+  // None is missing.
+  claim if succeeds {
+    every product: Numbers {
+      if has_no_units(experiment.quantities, product) { can_be_built(product, vectors_of(result)) }
+    }
+  }
+
+  // The engineer's own come first, as they were written, and only they can be refused.
+  claim if succeeds {
+    every at, own in experiment.own_combinations {
+      result.get(at) is some(each) and each.name == own.name and each.exponents == own.exponents
+    }
+  }
+
+  claim if experiment.own_combinations.is_empty() { succeeds }
+
   own = experiment.own_combinations
+  dimensions = experiment.dimensions()
   found = combinations.find(
     experiment.quantities.size,
-    experiment.dimensions(),
+    dimensions,
     experiment.favorites,
     own.map(each => each.exponents),
   ) catch e {
@@ -26,11 +55,19 @@ pub fn combinations_of(experiment: Experiment) -> List<Combination> {
 
   var names = own.map(each => each.name), number = 0
   while names.size < found.size {
+    invariant own.map(each => each.name).is_prefix_of(names)
+
     number += 1
     if not experiment.uses_name("Pi{number}") { names.push("Pi{number}") }
   }
 
-  List.filled_by(found.size, at => Combination { name: names[at], exponents: found[at] })
+  all = List.filled_by(found.size, at => Combination { name: names[at], exponents: found[at] })
+  prove vectors_of(all) == found
+  prove every each in found { has_no_units(experiment.quantities, numbers_of(each)) } by {
+    canceling_is_mutual(each, dimensions)
+  }
+
+  all
 }
 
 fn mistake_in(own: OwnCombination, flaw: Flaw) -> Mistake {
