@@ -1,6 +1,7 @@
 // Exact positive numbers, which can be multiplied and raised to fractional powers.
 import big { Integer }
 import ./formula { Factor }
+import ./primes { are_coprime }
 import ./ratio { Ratio, gcd }
 import ./vector { divide_exactly }
 
@@ -79,7 +80,7 @@ fn Scale.include(edit self, factor: Factor) {
 
 fn overlap(a: Factor, b: Factor) -> Bool {
   if a.base is :number(x) and b.base is :number(y) {
-    gcd(x, y).to_int() != 1
+    not are_coprime(x, y)
   } else {
     a.base == b.base
   }
