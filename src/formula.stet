@@ -6,7 +6,8 @@ import unicode
 import ./ratio { Ratio }
 
 // A number here is whole and above zero, so 0.25 is the two factors 25 and 10^-2.
-pub type Base = name(Text) | number(Integer)
+pub type Base = name(Text) | number(Positive)
+pub type Positive = Integer where it.sign() > 0
 pub data Factor { base: Base, exponent: Ratio }
 
 const digits = ascii_set("0123456789")

@@ -13,6 +13,29 @@ pub spec fn Ratio.comes_to(self, above: Int, below: Int) -> Bool {
   below != 0 and @numerator.value() * below == above * @denominator.value()
 }
 
+pub spec fn Ratio.is_sum_of(self, a: Ratio, b: Ratio) -> Bool {
+  above = a.numerator.value() * b.denominator.value() + b.numerator.value() * a.denominator.value()
+  @comes_to(above, a.denominator.value() * b.denominator.value())
+}
+
+pub spec fn Ratio.is_product_of(self, a: Ratio, b: Ratio) -> Bool {
+  @comes_to(
+    a.numerator.value() * b.numerator.value(),
+    a.denominator.value() * b.denominator.value(),
+  )
+}
+
+// The whole part of the ratio times a number.
+pub spec fn Ratio.times(self, factor: Int) -> Int {
+  opaque
+
+  @numerator.value() * factor / @denominator.value()
+}
+
+pub spec fn Ratio.is_whole_times(self, factor: Int) -> Bool {
+  @times(factor) * @denominator.value() == @numerator.value() * factor
+}
+
 // A fraction for claims, which is never reduced.
 pub spec data Fraction { above: Int, below: Int }
 
@@ -66,20 +89,14 @@ pub fn Ratio.neg(self) -> Ratio {
 }
 
 pub fn Ratio.add(self, other: Ratio) -> Ratio {
-  claim result.comes_to(
-    @numerator.value() * other.denominator.value() + other.numerator.value() * @denominator.value(),
-    @denominator.value() * other.denominator.value(),
-  )
+  claim result.is_sum_of(self, other)
 
   numerator = @numerator.mul(other.denominator).add(other.numerator.mul(@denominator))
   Ratio(numerator, @denominator.mul(other.denominator))
 }
 
 pub fn Ratio.mul(self, other: Ratio) -> Ratio {
-  claim result.comes_to(
-    @numerator.value() * other.numerator.value(),
-    @denominator.value() * other.denominator.value(),
-  )
+  claim result.is_product_of(self, other)
 
   Ratio(@numerator.mul(other.numerator), @denominator.mul(other.denominator))
 }

@@ -21,3 +21,51 @@ proof fn total_in_units(
     prove ratios[count - 1].comes_to(entry(counts, count - 1) * unit.above, unit.below)
   }
 }
+
+proof fn times_is(ratio: Ratio, factor: Int, whole: Int) {
+  require whole * ratio.denominator.value() == ratio.numerator.value() * factor
+  claim ratio.is_whole_times(factor) and ratio.times(factor) == whole
+
+  unfold ratio.times(factor)
+}
+
+pub proof fn zero_times(ratio: Ratio, factor: Int) {
+  require ratio.is_zero()
+  claim ratio.is_whole_times(factor) and ratio.times(factor) == 0
+
+  times_is(ratio, factor, 0)
+}
+
+proof fn times_by_value(ratio: Ratio, above: Int, below: Int, factor: Int, whole: Int) {
+  require ratio.comes_to(above, below), whole * below == above * factor
+  claim ratio.is_whole_times(factor) and ratio.times(factor) == whole
+
+  prove whole * ratio.denominator.value() * below == ratio.numerator.value() * factor * below
+
+  times_is(ratio, factor, whole)
+}
+
+pub proof fn sum_times(sum: Ratio, a: Ratio, b: Ratio, factor: Int) {
+  require sum.is_sum_of(a, b), a.is_whole_times(factor), b.is_whole_times(factor)
+  claim sum.is_whole_times(factor) and sum.times(factor) == a.times(factor) + b.times(factor)
+
+  above = a.numerator.value() * b.denominator.value() + b.numerator.value() * a.denominator.value()
+  below = a.denominator.value() * b.denominator.value()
+  times_by_value(sum, above, below, factor, a.times(factor) + b.times(factor))
+}
+
+pub proof fn product_times(product: Ratio, a: Ratio, b: Ratio, factor: Int) {
+  require product.is_product_of(a, b), a.is_whole_times(factor)
+  claim product.is_whole_times(factor * b.denominator.value())
+  claim product.times(factor * b.denominator.value()) == a.times(factor) * b.numerator.value()
+
+  above = a.numerator.value() * b.numerator.value()
+  below = a.denominator.value() * b.denominator.value()
+  times_by_value(
+    product,
+    above,
+    below,
+    factor * b.denominator.value(),
+    a.times(factor) * b.numerator.value(),
+  )
+}
