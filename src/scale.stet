@@ -2,19 +2,26 @@
 import big { Integer }
 import ./formula { Base, Factor }
 import ./gauge { Atom, Gauge, has_value_of, is_multiplied }
-import ./primes { are_coprime, counts_add }
-import ./ratio { Ratio, gcd, product_times, sum_times, zero_times }
-import ./vector { Numbers, divide_exactly, sum_of_products }
+import ./primes { are_coprime, counts_add, prime_factor_of }
+import ./ratio { Ratio, gcd, product_times, sum_times, times_is, zero_times }
+import ./vector { Numbers, cancels, divide_exactly, sum_of_products }
 
 part proofs/scale
 
 // A product of powers of whole numbers, and of names that stand for unknown numbers.
 //
-// No exponent is zero, no name comes twice, and the numbers are above 1 and share no factor with
-// each other. So nothing can cancel any further, and the product is 1 only if it's empty. That
-// takes only greatest common divisors, where splitting a long number into primes could take years.
-// One value may have several forms, such as 4 and 2^2, so compare with `equals`.
+// Nothing in it can cancel any further, so the product is 1 only if it's empty. That takes only
+// greatest common divisors, where splitting a long number into primes could take years. One value
+// may have several forms, such as 4 and 2^2, so compare with `equals`.
 pub type Scale { pub readonly factors: List<Factor> }
+  claim every factor in @factors { not is_plainly_one(factor) }
+
+  // No name comes twice, and no two numbers share a prime.
+  claim every atom: Atom { holders(atom, @factors) <= 1 }
+
+spec fn holders(atom: Atom, factors: [Factor]) -> Int {
+  factors.count(factor => atom.count_in(factor.base) > 0)
+}
 
 pub spec fn fits_all(gauge: Gauge, scales: [Scale]) -> Bool {
   every scale in scales { gauge.fits(scale.factors) }
@@ -34,6 +41,13 @@ pub spec fn Scale.is_product_of(self, scales: [Scale], exponents: [Integer]) -> 
       gauge.fits(@factors)
         and gauge.read(@factors) == sum_of_products(readings(gauge, scales), exponents, scales.size)
     }
+  }
+}
+
+// Whether the scales, each raised to its exponent, multiply to exactly 1.
+pub spec fn multiply_to_one(scales: [Scale], exponents: [Integer]) -> Bool {
+  scales.size == exponents.size and every gauge: Gauge {
+    if fits_all(gauge, scales) { cancels(readings(gauge, scales), exponents) }
   }
 }
 
@@ -60,6 +74,9 @@ pub fn Scale.unknown(name: Str) -> Scale {
 pub fn product(scales: [Scale], exponents: [Integer]) -> Scale {
   require scales.size == exponents.size
   claim result.is_product_of(scales, exponents)
+  claim result.factors.is_empty() == multiply_to_one(scales, exponents) by {
+    result.is_empty_just_if_one(scales, exponents)
+  }
 
   var total = Scale.one()
   for at, exponent in exponents {
@@ -76,7 +93,11 @@ pub fn product(scales: [Scale], exponents: [Integer]) -> Scale {
   total
 }
 
-pub fn Scale.is_one(self) -> Bool { @factors.is_empty() }
+pub fn Scale.is_one(self) -> Bool {
+  claim result == has_value_of([], @factors) by { @is_empty_just_if_worth_one() }
+
+  @factors.is_empty()
+}
 
 pub fn Scale.equals(self, other: Scale) -> Bool { @divided_by(other).is_one() }
 
@@ -133,15 +154,21 @@ fn Scale.include(edit self, factor: Factor) {
   spec wanted = @factors + [factor]
   while pending.pop() is some(next) {
     invariant has_value_of(@factors + pending, wanted)
+    invariant every held in @factors { not is_plainly_one(held) }
+    invariant every atom: Atom { holders(atom, @factors) <= 1 }
 
     prove has_value_of(@factors + (pending + [next]), wanted)
-    if next.exponent.is_zero() or (next.base is :number(number) and number.to_int() == 1) {
+    if is_plainly_one(next) {
       proof dropping_keeps_value(@factors, pending, next, wanted)
       continue
     }
 
     at = @factors.find_where(held => overlap(held, next)) else {
       proof keeping_keeps_value(@factors, pending, next, wanted)
+      prove every atom: Atom {
+        if atom.count_in(next.base) > 0 { holders(atom, @factors) == 0 }
+      }
+
       @factors.push(next)
       continue
     }
@@ -153,7 +180,19 @@ fn Scale.include(edit self, factor: Factor) {
   }
 }
 
+fn is_plainly_one(factor: Factor) -> Bool {
+  factor.exponent.is_zero() or (factor.base is :number(number) and number.to_int() == 1)
+}
+
 fn overlap(a: Factor, b: Factor) -> Bool {
+  claim if result {
+    a.base == b.base or (a.base is :number(_) and b.base is :number(_))
+  }
+
+  claim every atom: Atom {
+    result or atom.count_in(a.base) == 0 or atom.count_in(b.base) == 0
+  }
+
   if a.base is :number(x) and b.base is :number(y) {
     not are_coprime(x, y)
   } else {

@@ -22,7 +22,7 @@ proof fn total_in_units(
   }
 }
 
-proof fn times_is(ratio: Ratio, factor: Int, whole: Int) {
+pub proof fn times_is(ratio: Ratio, factor: Int, whole: Int) {
   require whole * ratio.denominator.value() == ratio.numerator.value() * factor
   claim ratio.is_whole_times(factor) and ratio.times(factor) == whole
 

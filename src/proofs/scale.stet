@@ -52,7 +52,7 @@ proof fn reading_in_parts(gauge: Gauge, a: [Factor], b: [Factor]) {
 // The next three lemmas are the three things that `include` can do with the factor `next`.
 proof fn dropping_keeps_value(held: [Factor], pending: [Factor], next: Factor, wanted: [Factor]) {
   require has_value_of(held + (pending + [next]), wanted)
-  require next.exponent.is_zero() or (next.base is :number(number) and number.value() == 1)
+  require is_plainly_one(next)
   claim has_value_of(held + pending, wanted)
 
   prove every gauge: Gauge { gauge.agrees(held + pending, wanted) } by {
@@ -99,5 +99,107 @@ proof fn splitting_keeps_value(
     prove if gauge.fits(held) and gauge.fits([next]) {
       gauge.fits(held.without(at)) and gauge.fits([held[at], next])
     }
+  }
+}
+
+spec fn denominators(factors: [Factor]) -> Int {
+  claim result > 0
+
+  last = factors.last() else return 1
+  denominators(factors[..factors.size - 1]) * last.exponent.denominator.value()
+}
+
+// Any multiple of all the denominators makes the exponents whole.
+proof fn multiple_fits(gauge: Gauge, factors: [Factor], times: Int) {
+  require gauge.power == times * denominators(factors)
+  claim gauge.fits(factors)
+
+  if factors.last() is some(last) {
+    earlier = factors[..factors.size - 1]
+    multiple_fits(gauge, earlier, times * last.exponent.denominator.value())
+    times_is(
+      last.exponent,
+      gauge.power,
+      times * denominators(earlier) * last.exponent.numerator.value(),
+    )
+    prove factors == earlier + [last]
+  }
+}
+
+spec fn all_denominators(scales: [Scale]) -> Int {
+  claim result > 0
+
+  last = scales.last() else return 1
+  all_denominators(scales[..scales.size - 1]) * denominators(last.factors)
+}
+
+proof fn multiple_fits_all(gauge: Gauge, scales: [Scale], times: Int) {
+  require gauge.power == times * all_denominators(scales)
+  claim fits_all(gauge, scales)
+
+  if scales.last() is some(last) {
+    earlier = scales[..scales.size - 1]
+    multiple_fits_all(gauge, earlier, times * denominators(last.factors))
+    multiple_fits(gauge, last.factors, times * all_denominators(earlier))
+    prove scales == earlier + [last]
+  }
+}
+
+spec fn atom_of(factor: Factor) -> Atom {
+  opaque
+
+  require not is_plainly_one(factor)
+  claim result.count_in(factor.base) > 0
+
+  match factor.base {
+    :name(name) => :name(name)
+    :number(number) => :prime(prime_factor_of(number.value()))
+  }
+}
+
+proof fn absent_reads_zero(gauge: Gauge, factors: [Factor]) {
+  require holders(gauge.atom, factors) == 0
+  claim gauge.read(factors) == 0
+
+  prove every factor in factors { gauge.read_one(factor) == 0 }
+
+  unfold gauge.read(factors)
+}
+
+// An atom of the first factor is in no other, so nothing can cancel it.
+proof fn first_factor_shows(scale: Scale, gauge: Gauge) {
+  require scale.factors.size > 0, gauge.atom == atom_of(scale.factors[0]), gauge.fits(scale.factors)
+  claim gauge.read(scale.factors) != 0
+
+  first = scale.factors[0]
+  rest = scale.factors[1..]
+  prove scale.factors == [first] + rest
+  prove holders(gauge.atom, scale.factors) == 1 + holders(gauge.atom, rest)
+  absent_reads_zero(gauge, rest)
+  reading_in_parts(gauge, [first], rest)
+  prove first.exponent.times(gauge.power) != 0
+  prove gauge.read([first]) == gauge.read_one(first)
+}
+
+proof fn Scale.is_empty_just_if_worth_one(self) {
+  claim @factors.is_empty() == has_value_of([], @factors)
+
+  if @factors.first() is some(first) {
+    gauge = Gauge { atom: atom_of(first), power: denominators(@factors) }
+    multiple_fits(gauge, @factors, 1)
+    first_factor_shows(self, gauge)
+    prove not gauge.agrees([], @factors)
+  }
+}
+
+pub proof fn Scale.is_empty_just_if_one(self, scales: [Scale], exponents: [Integer]) {
+  require @is_product_of(scales, exponents)
+  claim @factors.is_empty() == multiply_to_one(scales, exponents)
+
+  if @factors.first() is some(first) {
+    gauge = Gauge { atom: atom_of(first), power: all_denominators(scales) }
+    multiple_fits_all(gauge, scales, 1)
+    first_factor_shows(self, gauge)
+    prove not cancels(readings(gauge, scales), exponents)
   }
 }
