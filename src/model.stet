@@ -1,7 +1,7 @@
 // Solves for the settings that make a model similar to the real thing.
 import ./null_space { NullSpace }
 import ./ratio { Ratio }
-import ./scale { Scale, product }
+import ./scale { Scale, multiply_to_one, product }
 import ./vector { Vector }
 
 // What the engineer says about a model, with one item for each quantity.
@@ -17,11 +17,12 @@ pub type Model {
   pub readonly scales: List<Scale>,  // each quantity's value in the model over its real one
   pub readonly free: List<Int>,      // the quantities that may have any scale, and so are unknowns
 }
-  claim every combination in @required { combination.size == @scales.size }
-  claim every combination in @required { matches(@scales, combination) }
+  claim all_match(@scales, @required)
 
 // A combination matches if it has the same value in the model as in the real thing.
-fn matches(scales: [Scale], combination: Vector) -> Bool { product(scales, combination).is_one() }
+pub spec fn all_match(scales: [Scale], combinations: [Vector]) -> Bool {
+  every combination in combinations { multiply_to_one(scales, combination) }
+}
 
 // Returns none if no settings match all of the required combinations.
 pub fn solve(setup: Setup, required: [Vector]) -> Model? {
@@ -47,7 +48,7 @@ pub fn solve(setup: Setup, required: [Vector]) -> Model? {
 
   // The laws may want a given quantity to have another scale. Then some combination won't match.
   scales = List.filled_by(setup.givens.size, at => setup.givens[at] else solved[at])
-  if not required.all(combination => matches(scales, combination)) { return none }
+  if not required.all(combination => product(scales, combination).is_one()) { return none }
   Model { required, scales, free: free.sorted() }
 }
 

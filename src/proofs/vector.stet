@@ -30,6 +30,14 @@ proof fn unit_picks_one(row: Numbers, unit: [Integer], one_at: Int, count: Int) 
   if count > 0 { unit_picks_one(row, unit, one_at, count - 1) }
 }
 
+pub proof fn products_agree(a: Numbers, b: Numbers, vector: [Integer], count: Int) {
+  require every at in 0..count { entry(vector, at) == 0 or a.at(at) == b.at(at) }
+  decreases count
+  claim sum_of_products(a, vector, count) == sum_of_products(b, vector, count)
+
+  if count > 0 { products_agree(a, b, vector, count - 1) }
+}
+
 pub proof fn products_commute(a: [Integer], b: [Integer], count: Int) {
   decreases count
   claim sum_of_products(numbers_of(a), b, count) == sum_of_products(numbers_of(b), a, count)
@@ -76,7 +84,7 @@ proof fn weighted_dot_of_zero(rows: [Vector], weights: Numbers, witness: Numbers
 }
 
 proof fn weighted_dot_of_canceled(rows: [Vector], weights: Numbers, witness: Numbers) {
-  require cancels_all(witness, rows)
+  require every at, row in rows { weights.at(at) == 0 or cancels(witness, row) }
   claim weighted_dot(rows, weights, witness, witness.items.size) == 0
 
   if rows.size == 0 {
@@ -126,6 +134,22 @@ proof fn weighted_dot_of_built(
   if count > 0 {
     weighted_dot_of_built(rows, recipe, target, witness, count - 1)
   }
+}
+
+// A row that has no weight needn't be canceled.
+pub proof fn cancels_weighted_sum(
+  witness: Numbers,
+  rows: [Vector],
+  weights: Numbers,
+  sum: [Integer],
+) {
+  require every at, row in rows { weights.at(at) == 0 or cancels(witness, row) }
+  require every at, number in sum { number.value() == weighted_sum(rows, weights, at) }
+  require witness.items.size == sum.size
+  claim cancels(witness, sum)
+
+  weighted_dot_of_built(rows, Recipe { weights, divisor: 1 }, sum, witness, sum.size)
+  weighted_dot_of_canceled(rows, weights, witness)
 }
 
 pub proof fn cancels_what_is_built(witness: Numbers, rows: [Vector], target: [Integer]) {
