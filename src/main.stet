@@ -2,9 +2,10 @@
 import cli
 import io
 import system
-import ./experiment { Mistake }
+import ./experiment { Experiment, Mistake }
 import ./report
-import ./study
+import ./scale { Scale }
+import ./study { is_similar }
 
 // Finds the unitless combinations that govern an experiment, and a scale model's settings.
 data Options {
@@ -22,7 +23,18 @@ data Answer { text: Text, exit_code: u8 }
 
 fn answer(contents: [u8], dropped_names: [Text]) -> Answer {
   source = contents.utf8() else fail Mistake { line: none, message: "the input isn't UTF-8 text" }
-  described = experiment.parse(source)
+  answer_for(experiment.parse(source), dropped_names)
+}
+
+fn answer_for(described: Experiment, dropped_names: [Text]) -> Answer {
+  spec givens = described.quantities.map(quantity => quantity.given)
+
+  // The exit code says whether a similar model exists.
+  claim if succeeds and described.has_model() and study.combinations_of(described) returns all {
+    is_possible = any scales: List<Scale> { is_similar(scales, givens, all, dropped_names) }
+    result.exit_code == if is_possible { 0 } else { exit_not_similar }
+  }
+
   all = study.combinations_of(described)
   if dropped_names.first_where(name => not all.any(each => each.name == name)) is some(name) {
     fail Mistake { line: none, message: "no combination is named {name}" }

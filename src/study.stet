@@ -1,8 +1,9 @@
 // Names an experiment's combinations, and tries to match those that the engineer requires.
 import ./combinations { Flaw }
-import ./conflicts { Conflict }
+import ./conflicts { Conflict, is_real, members_match }
 import ./experiment { Dimension, Experiment, Mistake, OwnCombination, has_no_units }
 import ./model { Model, Setup, keeps_givens }
+import ./scale { Scale, multiply_to_one }
 import ./vector { Numbers, Vector, are_independent, can_be_built, canceling_is_mutual, numbers_of }
 
 pub data Combination { name: Text, exponents: Vector }
@@ -80,16 +81,38 @@ fn mistake_in(own: OwnCombination, flaw: Flaw) -> Mistake {
   Mistake { line: own.line, message }
 }
 
+// Whether the scales keep what was given, and match each combination that wasn't dropped.
+pub spec fn is_similar(
+  scales: [Scale],
+  givens: [Scale?],
+  all: [Combination],
+  dropped_names: [Text],
+) -> Bool {
+  keeps_givens(scales, givens) and every each in all {
+    dropped_names.has(each.name) or multiply_to_one(scales, each.exponents)
+  }
+}
+
+// Whether all that a trial tells the engineer is true.
+pub spec fn is_sound(
+  trial: Trial,
+  givens: [Scale?],
+  all: [Combination],
+  dropped_names: [Text],
+) -> Bool {
+  trial.required == all.filter(each => not dropped_names.has(each.name))
+    and trial.dropped == all.filter(each => dropped_names.has(each.name))
+    and match trial.outcome {
+      :similar(solved) => is_similar(solved.scales, givens, all, dropped_names)
+      :not_similar(found) => not found.is_empty()
+        and every conflict in found { is_real(conflict, givens, vectors_of(trial.required)) }
+        and every scales: List<Scale> { not is_similar(scales, givens, all, dropped_names) }
+    }
+}
+
 // Tries to match every combination whose name isn't in `dropped_names`.
 pub fn run_trial(setup: Setup, all: [Combination], dropped_names: [Text]) -> Trial {
-  // No combination is let off unless the engineer dropped it.
-  claim if result.outcome is :similar(solved) {
-    every each in all {
-      dropped_names.has(each.name) or solved.required.has(each.exponents)
-    }
-  }
-
-  claim if result.outcome is :similar(solved) { keeps_givens(solved.scales, setup.givens) }
+  claim is_sound(result, setup.givens, all, dropped_names)
 
   required = all.filter(each => not dropped_names.has(each.name))
   dropped = all.filter(each => dropped_names.has(each.name))
@@ -100,6 +123,15 @@ pub fn run_trial(setup: Setup, all: [Combination], dropped_names: [Text]) -> Tri
 
   found = conflicts.find(setup.givens, vectors)
   if found.is_empty() { panic("if there's no similar model, there's a conflict") }
+  prove every scales: List<Scale> { not is_similar(scales, setup.givens, all, dropped_names) } by {
+    prove is_real(found[0], setup.givens, vectors)
+    prove every at, each in required {
+      all.has(each) and not dropped_names.has(each.name) and vectors[at] == each.exponents
+    }
+
+    prove members_match(found[0], scales, vectors)
+  }
+
   Trial { required, dropped, outcome: :not_similar(found) }
 }
 
@@ -109,6 +141,10 @@ pub data Alternative { name: Text, trial: Trial }
 // Returns an alternative for each combination that is in one of the trial's conflicts. Dropping any
 // other would leave all of those conflicts as they are.
 pub fn alternatives(setup: Setup, all: [Combination], trial: Trial) -> List<Alternative> {
+  claim every each in result {
+    is_sound(each.trial, setup.givens, all, trial.dropped.map(gone => gone.name) + [each.name])
+  }
+
   :not_similar(found) = trial.outcome else return []
   already_dropped = trial.dropped.map(each => each.name)
   in_conflict = found.flat_map(conflict => conflict.members())
