@@ -5,7 +5,7 @@ import system
 import ./experiment { Experiment, Mistake }
 import ./report
 import ./scale { Scale }
-import ./study { is_similar }
+import ./study { is_faithful, is_similar, listed_stand_for_all }
 
 // Finds the unitless combinations that govern an experiment, and a scale model's settings.
 data Options {
@@ -35,7 +35,19 @@ fn answer_for(described: Experiment, dropped_names: [Text]) -> Answer {
     result.exit_code == if is_possible { 0 } else { exit_not_similar }
   }
 
+  // With nothing dropped, no choice of favorites or own combinations can change the verdict.
+  claim if succeeds and described.has_model() and dropped_names.is_empty() {
+    is_possible = any scales: List<Scale> { is_faithful(scales, givens, described.quantities) }
+    result.exit_code == if is_possible { 0 } else { exit_not_similar }
+  }
+
   all = study.combinations_of(described)
+  prove every scales: List<Scale> {
+    is_similar(scales, givens, all, []) == is_faithful(scales, givens, described.quantities)
+  } by {
+    listed_stand_for_all(scales, givens, described.quantities, all)
+  }
+
   if dropped_names.first_where(name => not all.any(each => each.name == name)) is some(name) {
     fail Mistake { line: none, message: "no combination is named {name}" }
   }

@@ -1,10 +1,16 @@
 // Names an experiment's combinations, and tries to match those that the engineer requires.
 import ./combinations { Flaw }
 import ./conflicts { Conflict, is_real, members_match }
-import ./experiment { Dimension, Experiment, Mistake, OwnCombination, has_no_units }
+import ./experiment { Dimension, Experiment, Mistake, OwnCombination, Quantity, has_no_units }
+import ./gauge { Gauge }
 import ./model { Model, Setup, keeps_givens }
-import ./scale { Scale, multiply_to_one }
-import ./vector { Numbers, Vector, are_independent, can_be_built, canceling_is_mutual, numbers_of }
+import ./scale { Scale, fits_all, multiply_to_one, readings }
+import ./vector {
+  Numbers, Vector, are_independent, can_be_built, canceling_is_mutual, cancels, cancels_all,
+  cancels_what_is_built, numbers_of,
+}
+
+part proofs/study
 
 pub data Combination { name: Text, exponents: Vector }
 
@@ -90,6 +96,15 @@ pub spec fn is_similar(
 ) -> Bool {
   keeps_givens(scales, givens) and every each in all {
     dropped_names.has(each.name) or multiply_to_one(scales, each.exponents)
+  }
+}
+
+// Whether the scales keep what was given, and leave every unitless product as it is in the real
+// thing. This is what similar means to the engineer, and it doesn't depend on any list of
+// combinations.
+pub spec fn is_faithful(scales: [Scale], givens: [Scale?], quantities: [Quantity]) -> Bool {
+  keeps_givens(scales, givens) and every product: Vector {
+    if has_no_units(quantities, numbers_of(product)) { multiply_to_one(scales, product) }
   }
 }
 
