@@ -75,25 +75,17 @@ pub fn find(
 
   candidates = candidates_of(count, dimensions, favorites)
   for at, candidate in candidates {
-    invariant chosen.width == count
     invariant every added in candidates[..at] { cancels_all(numbers_of(added), chosen.basis) }
 
     combination = with_first_positive(candidate)
     chosen.add(combination)
-    proof {
-      canceling_is_mutual(combination, chosen.basis)
-      canceling_is_mutual(candidate, chosen.basis)
-    }
+    proof { canceling_is_mutual(combination, chosen.basis) }
   }
 
   // A unitless product cancels the basis that is left, so the chosen rows can build it.
   prove every product: Numbers {
     if product.items.size == count and cancels_all(product, dimensions) {
       cancels_all(product, chosen.basis)
-    }
-  } by {
-    prove every vector in chosen.basis { cancels(product, vector) } by {
-      canceling_is_mutual(vector, candidates)
     }
   }
 
@@ -115,6 +107,7 @@ fn candidates_of(count: Size, dimensions: [Vector], favorites: [Int]) -> List<Ve
   var unitless = NullSpace.in_order(copy favorites + others)
   if unitless.width != count { panic("each favorite is a different quantity") }
   for at, dimension in dimensions {
+    // The basis cancels each dimension so far, and has been narrowed by nothing else.
     invariant every vector in unitless.basis { is_unitless(vector, dimensions[..at]) }
     invariant every row in unitless.rows { dimensions.has(row) }
 

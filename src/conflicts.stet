@@ -5,7 +5,7 @@ import ./null_space { NullSpace }
 import ./scale { Scale, fits_all, multiply_to_one, product, readings }
 import ./vector {
   Vector, cancels, column, dot, numbers_of, weighted_sum, with_first_positive, cancels_weighted_sum,
-  entry, products_agree, sum_of_products,
+  entry, sum_of_products,
 }
 
 part proofs/conflicts

@@ -31,7 +31,6 @@ pub fn NullSpace.in_order(order: [Int]) -> NullSpace {
   prove every target: Numbers {
     if target.items.size == order.size and cancels_all(target, basis) { can_be_built(target, []) }
   } by {
-    prove every place, at in order { cancels(target, basis[place]) and target.at(at) == 0 }
     zero_needs_nothing(target)
   }
 

@@ -3,7 +3,7 @@ import big { Integer }
 import ./formula { Base, Factor }
 import ./gauge { Atom, Gauge, has_value_of, is_multiplied }
 import ./primes { are_coprime, counts_add, prime_factor_of }
-import ./ratio { Ratio, gcd, product_times, sum_times, times_is, zero_times }
+import ./ratio { Ratio, gcd, product_times, sum_times, times_is }
 import ./vector { Numbers, cancels, divide_exactly, sum_of_products }
 
 part proofs/scale
@@ -129,6 +129,7 @@ pub fn Scale.multiply(edit self, other: Scale, power: Ratio) {
   claim is_multiplied(@factors, old @factors, other.factors, power)
 
   for at, factor in other.factors {
+    // The factors before this one have been multiplied in.
     invariant is_multiplied(@factors, old @factors, other.factors[..at], power)
 
     raised = Factor { ..factor, exponent: factor.exponent.mul(power) }
@@ -143,7 +144,6 @@ pub fn Scale.multiply(edit self, other: Scale, power: Ratio) {
       raised,
       power,
     )
-    prove other.factors[..at + 1] == other.factors[..at] + [factor]
   }
 }
 

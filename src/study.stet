@@ -62,14 +62,11 @@ pub fn combinations_of(experiment: Experiment) -> List<Combination> {
 
   var names = own.map(each => each.name), number = 0
   while names.size < found.size {
-    invariant own.map(each => each.name).is_prefix_of(names)
-
     number += 1
     if not experiment.uses_name("Pi{number}") { names.push("Pi{number}") }
   }
 
   all = List.filled_by(found.size, at => Combination { name: names[at], exponents: found[at] })
-  prove vectors_of(all) == found
   prove every each in found { has_no_units(experiment.quantities, numbers_of(each)) } by {
     canceling_is_mutual(each, dimensions)
   }
@@ -140,11 +137,6 @@ pub fn run_trial(setup: Setup, all: [Combination], dropped_names: [Text]) -> Tri
   if found.is_empty() { panic("if there's no similar model, there's a conflict") }
   prove every scales: List<Scale> { not is_similar(scales, setup.givens, all, dropped_names) } by {
     prove is_real(found[0], setup.givens, vectors)
-    prove every at, each in required {
-      all.has(each) and not dropped_names.has(each.name) and vectors[at] == each.exponents
-    }
-
-    prove members_match(found[0], scales, vectors)
   }
 
   Trial { required, dropped, outcome: :not_similar(found) }

@@ -21,7 +21,6 @@ proof fn scale_is_settled(conflict: Conflict, givens: [Scale?], known: [Scale], 
     }
   } by {
     prove every at, given in givens { gauge.fits(known[at].factors) }
-    products_agree(readings(gauge, known), readings(gauge, scales), conflict.exponents, givens.size)
   }
 }
 

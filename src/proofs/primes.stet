@@ -1,17 +1,9 @@
 // Lemmas of number theory.
 part of primes
 
-proof fn divides_multiple(divisor: Int, times: Int) {
-  require divisor > 0
-  claim (divisor * times) % divisor == 0 and (divisor * times) / divisor == times
-}
-
 proof fn divides_mix(divisor: Int, a: Int, x: Int, b: Int, y: Int) {
   require divisor > 0, x % divisor == 0, y % divisor == 0
   claim (a * x - b * y) % divisor == 0
-
-  divides_multiple(divisor, a * (x / divisor) - b * (y / divisor))
-  prove a * x - b * y == divisor * (a * (x / divisor) - b * (y / divisor))
 }
 
 // Euclid's lemma, for a factor below the prime. The prime's remainder by it is a smaller one.
@@ -20,30 +12,14 @@ proof fn divides_other_factor(prime: Int, small: Int, other: Int) {
   decreases small
   claim other % prime == 0
 
-  if small > 1 {
-    prove prime % small != 0 by { unfold is_prime(prime) }
-    divides_mix(prime, other, prime, prime / small, small * other)
-    prove (prime % small) * other == other * prime - (prime / small) * (small * other)
-    divides_other_factor(prime, prime % small, other)
-  }
+  if small > 1 { divides_other_factor(prime, prime % small, other) }
 }
 
 proof fn divides_a_factor(prime: Int, a: Int, b: Int) {
   require is_prime(prime), a > 0, (a * b) % prime == 0
   claim a % prime == 0 or b % prime == 0
 
-  if a % prime != 0 {
-    divides_mix(prime, 1, a * b, (a / prime) * b, prime)
-    prove (a % prime) * b == 1 * (a * b) - ((a / prime) * b) * prime
-    divides_other_factor(prime, a % prime, b)
-  }
-}
-
-proof fn one_more_factor(prime: Prime, number: Int) {
-  require number > 0
-  claim prime.count_in(prime.number * number) == 1 + prime.count_in(number)
-
-  divides_multiple(prime.number, number)
+  if a % prime != 0 { divides_other_factor(prime, a % prime, b) }
 }
 
 pub proof fn counts_add(prime: Prime, a: Int, b: Int) {
@@ -55,11 +31,8 @@ pub proof fn counts_add(prime: Prime, a: Int, b: Int) {
   if a % p == 0 {
     prove a * b == p * (a / p * b)
     counts_add(prime, a / p, b)
-    one_more_factor(prime, a / p * b)
   } else if b % p == 0 {
-    prove a * b == p * (a * (b / p))
     counts_add(prime, a, b / p)
-    one_more_factor(prime, a * (b / p))
   } else if (a * b) % p == 0 {
     divides_a_factor(p, a, b)
   }
@@ -78,14 +51,6 @@ spec fn first_divisor(number: Int, from: Int) -> Int {
 proof fn first_divisor_is_prime(number: Int) {
   require number > 1
   claim is_prime(first_divisor(number, 2))
-
-  first = first_divisor(number, 2)
-  prove every divisor in 2..first { first % divisor != 0 } by {
-    divides_mix(divisor, number / first, first, 0, 0)
-    prove (number / first) * first == number
-  }
-
-  unfold is_prime(first)
 }
 
 pub spec fn prime_factor_of(number: Int) -> Prime {

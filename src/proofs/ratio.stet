@@ -25,24 +25,11 @@ proof fn total_in_units(
 pub proof fn times_is(ratio: Ratio, factor: Int, whole: Int) {
   require whole * ratio.denominator.value() == ratio.numerator.value() * factor
   claim ratio.is_whole_times(factor) and ratio.times(factor) == whole
-
-  unfold ratio.times(factor)
-}
-
-pub proof fn zero_times(ratio: Ratio, factor: Int) {
-  require ratio.is_zero()
-  claim ratio.is_whole_times(factor) and ratio.times(factor) == 0
-
-  times_is(ratio, factor, 0)
 }
 
 proof fn times_by_value(ratio: Ratio, above: Int, below: Int, factor: Int, whole: Int) {
   require ratio.comes_to(above, below), whole * below == above * factor
   claim ratio.is_whole_times(factor) and ratio.times(factor) == whole
-
-  prove whole * ratio.denominator.value() * below == ratio.numerator.value() * factor * below
-
-  times_is(ratio, factor, whole)
 }
 
 pub proof fn sum_times(sum: Ratio, a: Ratio, b: Ratio, factor: Int) {

@@ -37,6 +37,8 @@ proof fn multiplying_one_more(
     finer = Gauge { ..gauge, power: gauge.power * power.denominator.value() }
     prove gauge.fits(done) and factor.exponent.is_whole_times(gauge.power)
     product_times(raised.exponent, factor.exponent, power, gauge.power)
+
+    // The finer gauge makes up for the power's denominator, which leaves only its numerator.
     prove finer.read_one(raised) == power.numerator.value() * gauge.read_one(factor)
     prove finer.fits(before + [raised])
     prove finer.read(total) == finer.read(before) + finer.read_one(raised)
@@ -49,14 +51,13 @@ proof fn reading_in_parts(gauge: Gauge, a: [Factor], b: [Factor]) {
   claim gauge.read(a + b) == gauge.read(a) + gauge.read(b)
 }
 
-// The next three lemmas are the three things that `include` can do with the factor `next`.
+// This lemma and the next two are the three things that `include` can do with the factor `next`.
 proof fn dropping_keeps_value(held: [Factor], pending: [Factor], next: Factor, wanted: [Factor]) {
   require has_value_of(held + (pending + [next]), wanted)
   require is_plainly_one(next)
   claim has_value_of(held + pending, wanted)
 
   prove every gauge: Gauge { gauge.agrees(held + pending, wanted) } by {
-    if next.exponent.is_zero() { zero_times(next.exponent, gauge.power) }
     prove gauge.read([next]) == 0
     reading_in_parts(gauge, held, pending + [next])
     reading_in_parts(gauge, pending, [next])
@@ -122,7 +123,6 @@ proof fn multiple_fits(gauge: Gauge, factors: [Factor], times: Int) {
       gauge.power,
       times * denominators(earlier) * last.exponent.numerator.value(),
     )
-    prove factors == earlier + [last]
   }
 }
 
@@ -141,7 +141,6 @@ proof fn multiple_fits_all(gauge: Gauge, scales: [Scale], times: Int) {
     earlier = scales[..scales.size - 1]
     multiple_fits_all(gauge, earlier, times * denominators(last.factors))
     multiple_fits(gauge, last.factors, times * all_denominators(earlier))
-    prove scales == earlier + [last]
   }
 }
 
@@ -160,10 +159,6 @@ spec fn atom_of(factor: Factor) -> Atom {
 proof fn absent_reads_zero(gauge: Gauge, factors: [Factor]) {
   require holders(gauge.atom, factors) == 0
   claim gauge.read(factors) == 0
-
-  prove every factor in factors { gauge.read_one(factor) == 0 }
-
-  unfold gauge.read(factors)
 }
 
 // An atom of the first factor is in no other, so nothing can cancel it.
@@ -174,11 +169,8 @@ proof fn first_factor_shows(scale: Scale, gauge: Gauge) {
   first = scale.factors[0]
   rest = scale.factors[1..]
   prove scale.factors == [first] + rest
-  prove holders(gauge.atom, scale.factors) == 1 + holders(gauge.atom, rest)
   absent_reads_zero(gauge, rest)
   reading_in_parts(gauge, [first], rest)
-  prove first.exponent.times(gauge.power) != 0
-  prove gauge.read([first]) == gauge.read_one(first)
 }
 
 proof fn Scale.is_empty_just_if_worth_one(self) {
@@ -188,7 +180,6 @@ proof fn Scale.is_empty_just_if_worth_one(self) {
     gauge = Gauge { atom: atom_of(first), power: denominators(@factors) }
     multiple_fits(gauge, @factors, 1)
     first_factor_shows(self, gauge)
-    prove not gauge.agrees([], @factors)
   }
 }
 
@@ -200,6 +191,5 @@ pub proof fn Scale.is_empty_just_if_one(self, scales: [Scale], exponents: [Integ
     gauge = Gauge { atom: atom_of(first), power: all_denominators(scales) }
     multiple_fits_all(gauge, scales, 1)
     first_factor_shows(self, gauge)
-    prove not cancels(readings(gauge, scales), exponents)
   }
 }

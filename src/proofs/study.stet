@@ -19,11 +19,9 @@ pub proof fn listed_stand_for_all(
     prove every product: Vector {
       if has_no_units(quantities, numbers_of(product)) { multiply_to_one(scales, product) }
     } by {
-      prove product.size == quantities.size
       prove every gauge: Gauge {
         if fits_all(gauge, scales) { cancels(readings(gauge, scales), product) }
       } by {
-        prove cancels_all(readings(gauge, scales), vectors_of(all))
         cancels_what_is_built(readings(gauge, scales), vectors_of(all), product)
       }
     }

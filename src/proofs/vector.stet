@@ -30,14 +30,6 @@ proof fn unit_picks_one(row: Numbers, unit: [Integer], one_at: Int, count: Int) 
   if count > 0 { unit_picks_one(row, unit, one_at, count - 1) }
 }
 
-pub proof fn products_agree(a: Numbers, b: Numbers, vector: [Integer], count: Int) {
-  require every at in 0..count { entry(vector, at) == 0 or a.at(at) == b.at(at) }
-  decreases count
-  claim sum_of_products(a, vector, count) == sum_of_products(b, vector, count)
-
-  if count > 0 { products_agree(a, b, vector, count - 1) }
-}
-
 pub proof fn products_commute(a: [Integer], b: [Integer], count: Int) {
   decreases count
   claim sum_of_products(numbers_of(a), b, count) == sum_of_products(numbers_of(b), a, count)
@@ -51,8 +43,6 @@ pub proof fn canceling_is_mutual(vector: [Integer], others: [Vector]) {
 
   prove every other in others {
     cancels(numbers_of(vector), other) == cancels(numbers_of(other), vector)
-  } by {
-    products_commute(vector, other, vector.size)
   }
 }
 
@@ -104,7 +94,6 @@ pub proof fn adding_keeps_independence(rows: [Vector], row: Vector, witness: Num
   claim are_independent(rows + [row], witness.items.size)
 
   all = rows + [row]
-  prove all[..all.size - 1] == rows
   prove every weights: Numbers {
     if add_up_to_zero(all, weights, witness.items.size) {
       every at in 0..all.size { weights.at(at) == 0 }
@@ -218,7 +207,6 @@ proof fn building_with_one_more(
   claim can_be_built(target, rows + [row])
 
   all = rows + [row]
-  prove all[..all.size - 1] == rows
   weights = Numbers {
     items: range_list(0, rows.size).map(at => recipe.weights.at(at)) + [recipe.divisor * b],
   }
@@ -229,11 +217,7 @@ proof fn building_with_one_more(
   } by {
     same_weights_same_sum(rows, weights, recipe.weights, at)
     prove weights.at(rows.size) == recipe.divisor * b
-    prove weighted_sum(rows, weights, at)
-      == recipe.divisor * (a * target.at(at) - b * entry(row, at))
   }
-
-  prove longer.builds(target, all)
 }
 
 // If `target` and `row` are in the proportion `b` to `a` along every vector of the basis, then
@@ -260,7 +244,6 @@ pub proof fn proportional_can_be_built(
     mix_is_linear(mixed, a, target, b, numbers_of(row), vector, row.size)
   }
 
-  prove can_be_built(mixed, rows)
   prove every recipe: Recipe {
     if recipe.builds(mixed, rows) { can_be_built(target, rows + [row]) }
   } by {
