@@ -72,24 +72,43 @@ the ones that you mean to keep, or choose favorites.
 
 ## What's proved and what's tested
 
-Proved, for powers and exponents of any size:
-- Every combination that is found, or accepted from you, has exactly zero of every dimension.
-- None of them can be built from the others.
-- A similar model keeps every scale that you gave, and is held to every combination that you didn't
-  drop.
-- Each conflict is a product of required combinations in which only given quantities are left.
+The proofs start from the experiment as it has been read, and stop at the results that the report is
+written from, and its exit code. They hold for numbers of any size, in every run that finishes.
+
+Proved:
+- Every combination that is found, or accepted from you, has exactly zero of every dimension, going
+  by the quantities' own powers, fractions included.
+- None of them can be built from the others, and every unitless product can be built from them.
+  Yours are kept as they were read.
+- Multiplying scale factors, dividing them and raising them to powers is exact, and one counts as 1
+  just when its value is 1. src/gauge.stet defines that value apart from the arithmetic, by how
+  often each prime and each free setting occurs in it.
+- A similar model keeps every scale that you gave, and each combination that you didn't drop scales
+  by exactly 1 in it, whatever you choose for the free settings.
+- Each conflict is a product of required combinations in which only given quantities are left. Its
+  scale is what those come to, which isn't 1, and no settings match all of its combinations.
+- The last two points also hold for what each further drop would allow, or wouldn't.
+- If you give any scale, the verdict is a conflict just when no settings match all that is required.
+  With nothing dropped, that's just when none keep every unitless product the same, listed or not.
+  So favorites and your own combinations can't change that verdict.
+
+In those, "settings" are any that the program could hold: products of fractional powers of whole
+numbers and of unknowns.
 
 Checked on every run:
-- A model is called similar only after each required combination has been multiplied out from its
-  settings, and has come to exactly 1. It's proved that nothing skips this check, but the arithmetic
-  of scale factors is only tested.
-- There are as many combinations as the dimensions allow, so none is missing.
+- The solver's steps aren't proved. Its settings are accepted only after a proved check that they
+  match. If it missed a model that exists, the program would crash rather than report a conflict.
 
 Only tested:
-- Reading the file, which includes scaling fractional powers of M, L and T to whole ones.
-- Writing the report, which is the only place where a scale factor is rounded.
-- That a similar model is found whenever there is one, how far each conflict is from matching, and
-  the advice on what to drop. test/reference.py checks the printed reports of 600 random experiments
-  by its own means.
+- Reading the file and the command line, which includes the scale that a `model` line comes to.
+- Writing the report, which is the only place where a scale factor is rounded. That includes the
+  model's values and how far off a dropped combination is.
+- That the program finishes without a crash, and that main exits with the verdict's code.
+- That names are distinct, which settings are left free, and why one of your combinations is refused.
+- That a conflict needs all of its members, that every single drop that would do is offered, and the
+  advice on what else has to go.
 - That the exponents are small. The search improves two combinations at a time, so now and then a
   slightly smaller set exists.
+
+test/reference.py checks the printed reports of 600 random experiments with arithmetic of its own.
+It draws every kind of line, real values and `--drop`, and checks the rounded digits too.
