@@ -48,6 +48,26 @@ test "the engineer's own combinations keep their names and forms" with scenarios
   expect_run("in", sphere + own, printed(expected))
 }
 
+test "exponents are small even where no two combinations improve each other" with scenarios {
+  input = """
+    quantity viscosity M / (L T)
+    quantity tension M / T^2
+    quantity gravity L / T^2
+    quantity chord L
+    quantity stiffness M L^3 / T^2
+    quantity torque M L^2 / T^2
+    quantity area L^2
+    prefer stiffness
+    """
+  expect_run("in", input, printed("""
+    Unitless combinations:
+      Pi1 = chord * torque / stiffness
+      Pi2 = tension * area / torque
+      Pi3 = chord^2 / area
+      Pi4 = viscosity^2 * gravity * chord / tension^2
+    """))
+}
+
 test "an unsuitable combination is refused" with scenarios {
   (lines, message) = each(
     ("combination A = speed / length", "line 7: A isn't unitless: its powers of time don't cancel"),
