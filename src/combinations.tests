@@ -1,3 +1,5 @@
+import arrays
+import random
 import ./vector { dot, vector_of }
 
 // Each quantity is given by its powers of mass, length and time.
@@ -103,4 +105,41 @@ test "huge powers neither overflow nor hang" (quantities: [[Int; 3]; 6]) {
   combinations = find(6, dimensions, [4])
   expect combinations.size >= 3
   expect combinations.all(each => dimensions.all(dimension => dot(dimension, each).is_zero()))
+}
+
+// The sum of the exponents outside the favorites, and then of all of them, without their signs.
+fn size_of(exponents: [Int], favorites: [Int]) -> (Int, Int) {
+  total = exponents.sum(exponent => exponent.abs())
+  (total - favorites.sum(at => exponents[at].abs()), total)
+}
+
+// Returns every product of the quantities that has these powers, and whose exponents add up to no
+// more than `size`, without their signs.
+fn products_with(powers: [Int; 3], quantities: [[Int; 3]], size: Int) -> List<List<Int>> {
+  last = quantities.last() else return if powers == [0, 0, 0] { [[]] } else { [] }
+  var products = List<List<Int>>()
+  for exponent in -size..=size {
+    var left = powers
+    for dimension in 0..3 { left[dimension] -= exponent * last[dimension] }
+    for start in products_with(left, quantities[..quantities.size - 1], size - exponent.abs()) {
+      products.push(start + [exponent])
+    }
+  }
+
+  products
+}
+
+type LargestPower = Int where 1 <= it <= 4
+
+// If a product needed a larger combination to build it, it could take that one's place. The powers
+// come from a seed, since generated lists repeat themselves too much to make hard cases.
+test "no combination could be replaced by a smaller one" (seed: u64, largest: LargestPower) {
+  var rng = random.new(seed)
+  quantities = List.filled_by(7, _ => arrays.map([0; 3], _ => rng.below(2 * largest + 1) - largest))
+  favorites = List.filled_by(7, at => at).filter(_ => rng.below(4) == 0)
+  combinations = found(quantities, favorites)
+  for product in products_with([0, 0, 0], quantities, 7) {
+    no_larger = combinations.filter(each => size_of(each, favorites) <= size_of(product, favorites))
+    expect rank(no_larger + [product], 7) == no_larger.size
+  }
 }
