@@ -98,6 +98,8 @@ numbers and of unknowns.
 Checked on every run:
 - The solver's steps aren't proved. Its settings are accepted only after a proved check that they
   match. If it missed a model that exists, the program would crash rather than report a conflict.
+- Nor are the steps of the search for smaller combinations. A proved check accepts each of its finds
+  as unitless, or else the program would crash.
 
 Only tested:
 - Reading the file and the command line, which includes the scale that a `model` line comes to.
@@ -107,8 +109,8 @@ Only tested:
 - That names are distinct, which settings are left free, and why one of your combinations is refused.
 - That a conflict needs all of its members, that every single drop that would do is offered, and the
   advice on what else has to go.
-- That the exponents are small. The search improves two combinations at a time, so now and then a
-  slightly smaller set exists.
+- That the exponents are as small as they can be, if the quantities' powers are whole and from -4
+  to 4. With other powers the search may be cut short, and then a much smaller set may exist.
 
 test/reference.py checks the printed reports of 600 random experiments with arithmetic of its own.
 It draws every kind of line, real values and `--drop`, and checks the rounded digits too.

@@ -1,7 +1,9 @@
 // Finds the unitless combinations. A combination is a vector with an exponent for each quantity,
 // and a dimension is a vector with each quantity's power of it.
-import big { Integer, Nat }
+import big { Integer }
+import ./cost { cost_of }
 import ./null_space { NullSpace }
+import ./search
 import ./vector {
   Numbers, Vector, can_be_built, canceling_is_mutual, cancels_what_is_built, are_independent,
   cancels, cancels_all, combine, dot, numbers_of, with_first_positive,
@@ -92,7 +94,8 @@ pub fn find(
   chosen.rows
 }
 
-// Returns a full set of combinations, simplest first, without regard to the engineer's own.
+// Returns a full set of combinations, simplest first, without regard to the engineer's own. There
+// may be spares, which can be built from earlier ones.
 fn candidates_of(count: Size, dimensions: [Vector], favorites: [Int]) -> List<Vector> {
   claim every combination in result { is_unitless(combination, dimensions) }
 
@@ -116,6 +119,7 @@ fn candidates_of(count: Size, dimensions: [Vector], favorites: [Int]) -> List<Ve
 
   var candidates = copy unitless.basis
   simplify(edit candidates, favorites)
+  candidates += cheaper_products(candidates, dimensions, favorites, count)
   candidates.sort_with((a, b) => cost_of(a, favorites).is_below(cost_of(b, favorites)))
 
   prove every change: Vector {
@@ -136,28 +140,31 @@ fn candidates_of(count: Size, dimensions: [Vector], favorites: [Int]) -> List<Ve
   candidates
 }
 
-// How complicated a combination is. Both are sums of exponents, without their signs.
-type Cost { outside_favorites: Nat, total: Nat }
+// Returns products that may do better than some of the combinations.
+fn cheaper_products(
+  combinations: [Vector],
+  dimensions: [Vector],
+  favorites: [Int],
+  count: Size,
+) -> List<Vector> {
+  claim every product in result { is_unitless(product, dimensions) }
 
-fn cost_of(combination: [Integer], favorites: [Int]) -> Cost {
-  var outside_favorites = Nat.zero(), total = Nat.zero()
-  for at, exponent in combination {
-    if exponent.is_zero() { continue }
-    total = total.add(exponent.magnitude)
-    if not favorites.has(at) {
-      outside_favorites = outside_favorites.add(exponent.magnitude)
-    }
+  var limit = cost_of([], favorites)
+  for combination in combinations {
+    cost = cost_of(combination, favorites)
+    if limit.is_below(cost) { limit = cost }
   }
 
-  Cost { outside_favorites, total }
-}
+  products = search.cheapest_products(dimensions, favorites, count, limit)
+  if not products.all(product => dimensions.all(each => dot(each, product).is_zero())) {
+    panic("a loop ends with the units that it began with")
+  }
 
-fn Cost.is_below(self, other: Cost) -> Bool {
-  order = @outside_favorites.compare(other.outside_favorites)
-  order < 0 or (order == 0 and @total.compare(other.total) < 0)
+  products
 }
 
 // Mixes the combinations with each other, two at a time, for as long as that lowers their costs.
+// This can miss the cheapest, but it works on powers of any size and leaves less to search.
 fn simplify(edit combinations: List<Vector>, favorites: [Int]) {
   claim every row: Numbers {
     cancels_all(row, combinations) == cancels_all(row, old combinations)

@@ -9,6 +9,7 @@ import random
 import re
 import subprocess
 from collections import Counter
+from concurrent.futures import ProcessPoolExecutor
 from dataclasses import dataclass, field
 from decimal import Decimal, getcontext
 from fractions import Fraction
@@ -326,12 +327,20 @@ def check(seed):
 
 
 seen = Counter()
-for seed in range(600):
+
+
+def kinds_checked(seed):
+    seen.clear()
     try:
         check(seed)
-    except Exception:
-        print(f"seed {seed} failed")
-        raise
+    except Exception as error:
+        raise AssertionError(f"seed {seed} failed") from error
+    return seen.copy()
 
-# Every kind of line, setting, verdict and refusal came up often enough to have been tested.
-assert len(seen) == 19 and min(seen.values()) > 20, seen
+
+if __name__ == "__main__":
+    with ProcessPoolExecutor(4) as pool:
+        total = sum(pool.map(kinds_checked, range(600)), Counter())
+
+    # Every kind of line, setting, verdict and refusal came up often enough to have been tested.
+    assert len(total) == 19 and min(total.values()) > 20, total
