@@ -38,6 +38,12 @@ test "favorites that cancel among themselves form a combination" {
   expect found([speed, length, speed], [0, 2, 1]) == [[1, 0, -1]]
 }
 
+test "the better of two favorites is used where either would do" {
+  (area, volume) = ([0, 2, 0], [0, 3, 0])
+  expect found([length, area, length, volume], [3, 1, 0, 2])
+    == [[1, 0, -1, 0], [1, 1, 0, -1], [2, -1, 0, 0]]
+}
+
 test "there may be no combinations, or a quantity that is one by itself" {
   expect found([], []).is_empty()
   expect found([speed, length, density], []).is_empty()
