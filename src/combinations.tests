@@ -113,10 +113,17 @@ test "huge powers neither overflow nor hang" (quantities: [[Int; 3]; 6]) {
   expect combinations.all(each => dimensions.all(dimension => dot(dimension, each).is_zero()))
 }
 
-// The sum of the exponents outside the favorites, and then of all of them, without their signs.
-fn size_of(exponents: [Int], favorites: [Int]) -> (Int, Int) {
+// Sums of exponents, without their signs: those outside the favorites, then all of them, and then
+// those of the favorites after the best, after the best two and so on.
+fn size_of(exponents: [Int], favorites: [Int]) -> (Int, Int, Int) {
   total = exponents.sum(exponent => exponent.abs())
-  (total - favorites.sum(at => exponents[at].abs()), total)
+  var outside = total, in_worse_favorites = 0
+  for place, at in favorites {
+    outside -= exponents[at].abs()
+    in_worse_favorites += favorites[place + 1..].sum(worse => exponents[worse].abs())
+  }
+
+  (outside, total, in_worse_favorites)
 }
 
 // Returns every product of the quantities that has these powers, and whose exponents add up to no
@@ -142,7 +149,9 @@ type LargestPower = Int where 1 <= it <= 4
 test "no combination could be replaced by a smaller one" (seed: u64, largest: LargestPower) {
   var rng = random.new(seed)
   quantities = List.filled_by(7, _ => arrays.map([0; 3], _ => rng.below(2 * largest + 1) - largest))
-  favorites = List.filled_by(7, at => at).filter(_ => rng.below(4) == 0)
+  var favorites = List.filled_by(7, at => at)
+  rng.shuffle(edit favorites)
+  favorites.truncate(rng.below(8))
   combinations = found(quantities, favorites)
   for product in products_with([0, 0, 0], quantities, 7) {
     no_larger = combinations.filter(each => size_of(each, favorites) <= size_of(product, favorites))
