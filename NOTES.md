@@ -4,6 +4,8 @@
 - **What does it mean to prefer a favorite quantity?** Here the favorites are the quantities that
   the combinations are built around, the "repeating variables" of the textbook method. So the
   exponents of the other quantities are kept small first, and the sum of all exponents second.
+  The favorites' order only breaks ties: so `prefer speed chord density viscosity` may build around
+  viscosity and leave out density. The alternative is to put the order ahead of small exponents.
 - **Which combinations are required?** All of them, until the engineer drops one by name.
 - **How close is a match?** The spec gives no tolerance, so a match is exact. A near miss is a
   conflict, and the report says how near it is.
