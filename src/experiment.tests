@@ -43,6 +43,12 @@ test "mistakes in what is given are explained" {
   expect mistake_in("scale length = 1 500").starts_with("expected")
 }
 
+test "a ratio isn't misread when its right side has several parts" {
+  ratio = each("1:100/3", "1:4*10^3", "1/2 : 1/4", "1:2:3")
+  expect mistake_in("scale length = {ratio}")
+    == "`a : b / c` could mean two things, so put what follows `:` in parentheses"
+}
+
 test "mistakes in a combination are explained" {
   expect mistake_in("combination speed = length") == "speed is listed twice"
   expect mistake_in("combination A = speed\ncombination A = length") == "A is listed twice"
