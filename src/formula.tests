@@ -55,3 +55,36 @@ test "what is written reads back the same" (drawn: List<(Bool, i8, Denominator)>
   below = factors.filter(factor => factor.exponent.sign() < 0)
   expect read_all(write(factors)) == above + below
 }
+
+table Joint | text: Str {
+  times     | "*"
+  over      | " / "
+}
+
+type Term { joint: Joint, is_raised: Bool }
+
+// Each name is different, so any that ends up on the wrong side shows.
+fn joined(first: Str, terms: [Term]) -> Text {
+  var text = "{first}"
+  for at, term in terms.first_items(3) {
+    text += "{term.joint.text}{first}{at}{if term.is_raised { "^2" } else { "" }}"
+  }
+
+  text
+}
+
+test "a ratio is all of its left side over all of its right side, or else is refused" (
+  left_terms: List<Term>,
+  right_terms: List<Term>,
+) {
+  left = joined("a", left_terms)
+  right = joined("b", right_terms)
+  meant = read_all("({left}) / ({right})")
+  expect read_all("{left} : ({right})") == meant
+  found = read_all("{left} : {right}") catch _ {
+    expect right != "b"
+    return
+  }
+
+  expect found == meant
+}
