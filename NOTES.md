@@ -26,6 +26,7 @@
   that can, and not every set that conflicts. Every single drop that would be enough is shown.
 - If no combination is required, the model isn't called similar, and the exit code is 0.
 - A quantity's scale can be given only once, even if the two lines would agree.
-- `a / b c` is refused as ambiguous, and so are parentheses nested about 100 deep.
+- `a / b c`, `1:100/3` and `1:4*10^3` are refused as ambiguous. Parentheses nested about 100 deep
+  are refused too.
 - Rounded values have six significant digits. One that floats can't be trusted with, such as 1e400,
   is shown only in its exact form.

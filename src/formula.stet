@@ -20,7 +20,7 @@ pub fn read(edit input: Scanner) -> List<Factor> {
 fn read_product(edit input: Scanner) -> List<Factor> {
   max_depth 100
 
-  var factors = List<Factor>(), is_divisor = false
+  var factors = List<Factor>(), is_divisor = false, is_ratio = false
   loop {
     var operand = List<Factor>()
     if input.eat_token("(") {
@@ -38,10 +38,14 @@ fn read_product(edit input: Scanner) -> List<Factor> {
       factors.push(Factor { ..factor, exponent: factor.exponent.mul(power) })
     }
 
-    if input.eat_token("*") {
+    if is_ratio and input.skip_to_token() is some('*' | '/' | ':') {
+      fail input.error("`a : b / c` could mean two things, so put what follows `:` in parentheses")
+    } else if input.eat_token("*") {
       is_divisor = false
-    } else if input.eat_token("/") or input.eat_token(":") {
+    } else if input.eat_token("/") {
       is_divisor = true
+    } else if input.eat_token(":") {
+      (is_divisor, is_ratio) = (true, true)
     } else if not is_at_name(edit input) {
       return factors
     } else if is_divisor and factors.any(factor => factor.base is :name(_)) {
