@@ -16,6 +16,11 @@ test "lines may come in any order, among comments" {
   expect experiment.favorites == [1, 0]
 }
 
+test "a comment ends at a lone carriage return" {
+  experiment = parse("quantity a L\nquantity b L\nscale a = 2  # doubled\rsame b")
+  expect experiment.quantities[1].given == Scale.one()
+}
+
 test "fractional powers are scaled to whole ones" {
   expect parse("quantity roughness T / L^(1/3)\nquantity area L L").dimensions()
     == [vector_of([0, 0]), vector_of([-1, 6]), vector_of([1, 0])]
