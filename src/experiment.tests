@@ -72,3 +72,20 @@ test "a model's value needs a real one in the same unit" {
   expect mistake_in("quantity x L = 3 m").starts_with("expected a number, but found m")
   expect mistake_in("quantity x L = 3 [m").starts_with("expected")
 }
+
+table Ending | text: Str {
+  unix       | "\n"
+  windows    | "\r\n"
+  old_mac    | "\r"
+}
+
+test "every line is read and counted, however it ends" (drawn: List<(Ending, Bool)>) {
+  var text = ""
+  for at, (ending, has_comment) in drawn {
+    text += "quantity q{at} L{if has_comment { " # a note" } else { "" }}{ending.text}"
+  }
+
+  expect parse(text + "quantity last L").quantities.size == drawn.size + 1
+  line = drawn.size + 2
+  expect parse(text + "quantity last L\nprefer") fails Mistake { line, message: "expected a name" }
+}
