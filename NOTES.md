@@ -25,6 +25,7 @@
 - The report has one conflict for each combination that can't match along with the earlier ones
   that can, and not every set that conflicts. Every single drop that would be enough is shown.
 - If no combination is required, the model isn't called similar, and the exit code is 0.
+- A line ends with LF, CR LF or CR.
 - A quantity's scale can be given only once, even if the two lines would agree.
 - `a / b c`, `1:100/3` and `1:4*10^3` are refused as ambiguous. Parentheses nested about 100 deep
   are refused too.

@@ -51,10 +51,11 @@ type Keyword = quantity | prefer | combination | scale | same | model
 
 pub fn parse(text: Str) -> Experiment {
   var experiment = Experiment {}
+  with_line_feeds = text.replace("\r\n", "\n").replace("\r", "\n")
 
   // The quantities are read first, so that the other lines can come anywhere.
   for is_first_pass in [true, false] {
-    for at, line in text.lines() {
+    for at, line in with_line_feeds.lines() {
       var input = scan.new(line, scan.Comments { line: "#" })
       if input.skip_to_token() is none { continue }
       {
