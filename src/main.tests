@@ -210,6 +210,21 @@ test "a conflict is shown, with what dropping each side would allow" with scenar
   )
 }
 
+test "a near miss says how near it is" with scenarios {
+  ship = """
+    quantity speed L/T
+    quantity length L
+    quantity gravity L/T^2
+    scale length = 1/20
+    scale speed = 0.223607
+    same gravity
+    """
+  scenarios.run(main, autostart: false, () => {
+    report = run_command("-", input: ship).stdout
+    expect report.contains("what is given scales it by 50000090449/50000000000 ~ 1 + 1.80898e-06.")
+  })
+}
+
 test "if one drop isn't enough, the report says what else has to go" with scenarios {
   expect_run(
     "in",
