@@ -41,3 +41,33 @@ test "no rounded value is given if it can't be trusted" {
   value = each("2 * x", "1e400", "1e-400", "(1000000001 / 1000000000)^1000000000")
   expect rounded(scale_of(value)) is none
 }
+
+// Reads how far from 1 the rounded part of the text is.
+fn shown_miss(text: Str) -> F64? {
+  digits = try text.cut_text(" ~ ").1
+  if digits.strip_prefix("1 + ") is some(miss) { return miss.to_float() }
+  if digits.strip_prefix("1 - ") is some(miss) { return -(try miss.to_float()) }
+  (try digits.to_float()) - 1.0
+}
+
+type Places = Int where 4 <= it <= 60
+type Miss = Int where 1 <= it <= 999
+type Term = Int where 1 <= it <= 7
+
+test "a scale that isn't 1 shows which way it's off, and by how much" (
+  miss: Miss,
+  places: Places,
+  is_below: Bool,
+  numerator: Term,
+  denominator: Term,
+) {
+  base = "1.{miss.zero_pad(places)}"
+  power = F64(if is_below { -numerator } else { numerator }) / F64(denominator)
+  scale = scale_of("{base}^({if is_below { "-" } else { "" }}{numerator}/{denominator})")
+  expected = (power * (F64(miss) / F64(10).powi(places)).log1p()).expm1()
+  shown = shown_miss(both(scale)) else panic("it's rounded")
+
+  // Six digits can leave just one for the miss.
+  tolerance = if expected.abs() < 4e-7 { 1e-5 * expected.abs() } else { 5.1e-6 }
+  expect shown.sign() == expected.sign() and (shown - expected).abs() <= tolerance
+}
