@@ -31,3 +31,4 @@
   are refused too.
 - Rounded values have six significant digits. One that floats can't be trusted with, such as 1e400,
   is shown only in its exact form.
+- A scale that would round to 1, but isn't 1, is shown with its miss, as in `~ 1 + 1.80898e-06`.

@@ -6,10 +6,19 @@ import ./formula { Factor }
 import ./ratio { Ratio, in_common_unit }
 import ./scale { Scale }
 
+// Multiplying out a longer power would hold up the report.
+const max_power_bits = 100_000
+
 // Returns the exact value, and then the rounded one if that's any help, as in `1/3 ~ 0.333333`.
 pub fn both(scale: Scale) -> Text {
   text = exact(scale)
-  if rounded(scale) is some(digits) and text.to_int() is none { "{text} ~ {digits}" } else { text }
+  if text.to_int() is not none { return text }
+  digits = rounded(scale) else return text
+  if digits != "1" { return "{text} ~ {digits}" }
+
+  // A near miss mustn't look like a match.
+  miss = excess_over_one(scale) else return text
+  "{text} ~ 1 {if miss < 0.0 { "-" } else { "+" }} {six_digits(miss.abs())}"
 }
 
 // Returns the rounded value, or the exact one if it can't be rounded.
@@ -43,7 +52,29 @@ pub fn rounded(scale: Scale) -> Text? {
   }
 
   if magnitude > 1e6 or logarithm.abs() > 300.0 { return none }
-  printf.format_double(F64(10).pow(logarithm), 'g', 6)
+  six_digits(F64(10).pow(logarithm))
+}
+
+fn six_digits(value: F64) -> Text { printf.format_double(value, 'g', 6) }
+
+// Returns the value less 1, or none if it's too extreme to work out. The subtraction is exact,
+// since floats would lose the very digits that are wanted.
+fn excess_over_one(scale: Scale) -> F64? {
+  (unit, counts) = in_common_unit(scale.factors.map(factor => factor.exponent))
+  var above = Integer.from_int(1), below = Integer.from_int(1)
+  for at, factor in scale.factors {
+    :number(number) = factor.base else return none
+    count = try counts[at].abs().to_int()
+    if count > max_power_bits / number.magnitude.bit_length() { return none }
+    edit side = if counts[at].negative { below } else { above }
+    side = side.mul(number.pow(count))
+  }
+
+  difference = above.sub(below)
+  gap = try difference.abs().divide_to_float(if difference.negative { above } else { below })
+  power = try unit.numerator.divide_to_float(unit.denominator)
+  excess = (F64(difference.sign()) * power * gap.log1p()).expm1()
+  if excess.abs() < 1e-300 { none } else { excess }
 }
 
 // Writes the numbers as a power of a single fraction, or returns none if that needs long numbers.

@@ -42,6 +42,11 @@ test "no rounded value is given if it can't be trusted" {
   expect rounded(scale_of(value)) is none
 }
 
+test "a miss that can't be worked out is shown only in its exact form" {
+  value = each("2^(1/1{"0".repeat(310)})", "2^(1/1000000007) / 3^(1/1000000009)")
+  expect both(scale_of(value)) == exact(scale_of(value))
+}
+
 // Reads how far from 1 the rounded part of the text is.
 fn shown_miss(text: Str) -> F64? {
   digits = try text.cut_text(" ~ ").1
