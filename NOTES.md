@@ -4,9 +4,13 @@
 - **What does it mean to prefer a favorite quantity?** Here the favorites are the quantities that
   the combinations are built around, the "repeating variables" of the textbook method. So the
   exponents of the other quantities are kept small first, and the sum of all exponents second.
-  The favorites' order only breaks ties: so `prefer speed chord density viscosity` may build around
-  viscosity and leave out density. The alternative is to put the order ahead of small exponents.
+  The favorites' order only breaks ties, so `prefer speed chord density viscosity` builds lift
+  around viscosity and not density. The alternative is to put the order ahead of small exponents.
 - **Which combinations are required?** All of them, until the engineer drops one by name.
+- **Should a drop be allowed while the program has chosen what stays?** It is, with no warning. But
+  the settings then depend on that choice: dropping Re from examples/wing.txt gives a lift of
+  1500 N, or 6000 N without its favorites. The alternative is to warn, or to ask for the others by
+  name.
 - **How close is a match?** The spec gives no tolerance, so a match is exact. A near miss is a
   conflict, and the report says how near it is.
 
@@ -21,6 +25,7 @@
 
 ## Other rules
 - A combination that the program finds has its first-listed quantity above the fraction bar.
+- Pi1, Pi2 and so on are numbered simplest first, and with the better favorites first in a tie.
 - If there's a choice of which settings to leave free, the favorites are, best first.
 - The report has one conflict for each combination that can't match along with the earlier ones
   that can, and not every set that conflicts. Every single drop that would be enough is shown.
@@ -30,5 +35,5 @@
 - `a / b c`, `1:100/3` and `1:4*10^3` are refused as ambiguous. Parentheses nested about 100 deep
   are refused too.
 - Rounded values have six significant digits. One that floats can't be trusted with, such as 1e400,
-  is shown only in its exact form.
+  is shown only in its exact form. One that is halfway, such as 0.1234575, may round either way.
 - A scale that would round to 1, but isn't 1, is shown with its miss, as in `~ 1 + 1.80898e-06`.

@@ -64,11 +64,13 @@ Lines may come in any order, and `#` starts a comment. Only `quantity` lines are
 | `model speed = 90 [m/s]` | The model's own value, for a quantity that has a real one. |
 
 Numbers are exact and above zero: `0.25`, `1:4`, `1.8e-5`, `(1/20)^(1/2)`. A power may be a fraction,
-as in `L^(-1/3)`. A unit is only a label, and is never converted.
+as in `L^(-1/3)`, and needs those parentheses: `20^1/2` is 10. A unit is only a label, and is never
+converted.
 
 If you give too little, some settings are `free`, and others are written in terms of them, as in
 `4 / scale(speed)`. What a drop allows depends on how the other combinations are written, so name
-the ones that you mean to keep, or choose favorites.
+the ones that you mean to keep, or choose favorites. Without its `prefer` line, the wing above would
+keep `lift / (speed * chord * viscosity)` when Re is dropped, and its lift would be 6000 N.
 
 ## What's proved and what's tested
 
@@ -78,8 +80,8 @@ written from, and its exit code. They hold for numbers of any size, in every run
 Proved:
 - Every combination that is found, or accepted from you, has exactly zero of every dimension, going
   by the quantities' own powers, fractions included.
-- None of them can be built from the others, and every unitless product can be built from them.
-  Yours are kept as they were read.
+- None of them can be built from the others, and every unitless product can be built from their
+  powers and roots. Yours are kept as they were read.
 - Multiplying scale factors, dividing them and raising them to powers is exact, and one counts as 1
   just when its value is 1. src/gauge.stet defines that value apart from the arithmetic, by how
   often each prime and each free setting occurs in it.
