@@ -1,4 +1,3 @@
-import arrays
 import random
 import ./vector { dot, vector_of }
 
@@ -148,7 +147,11 @@ type LargestPower = Int where 1 <= it <= 4
 // come from a seed, since generated lists repeat themselves too much to make hard cases.
 test "no combination could be replaced by a smaller one" (seed: u64, largest: LargestPower) {
   var rng = random.new(seed)
-  quantities = List.filled_by(7, _ => arrays.map([0; 3], _ => rng.below(2 * largest + 1) - largest))
+  var quantities = List.filled(7, [0; 3])
+  for edit powers in quantities {
+    for edit power in powers { power = rng.below(2 * largest + 1) - largest }
+  }
+
   var favorites = List.filled_by(7, at => at)
   rng.shuffle(edit favorites)
   favorites.truncate(rng.below(8))
