@@ -1,18 +1,7 @@
 # Notes
 
 ## Open questions about the spec
-- **What does it mean to prefer a favorite quantity?** Here the favorites are the quantities that
-  the combinations are built around, the "repeating variables" of the textbook method. So the
-  exponents of the other quantities are kept small first, and the sum of all exponents second.
-  The favorites' order only breaks ties, so `prefer speed chord density viscosity` builds lift
-  around viscosity and not density. The alternative is to put the order ahead of small exponents.
-- **Which combinations are required?** All of them, until the engineer drops one by name.
-- **Should a drop be allowed while the program has chosen what stays?** It is, with no warning. But
-  the settings then depend on that choice: dropping Re from examples/wing.txt gives a lift of
-  1500 N, or 6000 N without its favorites. The alternative is to warn, or to ask for the others by
-  name.
-- **How close is a match?** The spec gives no tolerance, so a match is exact. A near miss is a
-  conflict, and the report says how near it is.
+None.
 
 ## Rules that must always hold
 1. Every combination has exactly zero mass, zero length and zero time.
@@ -22,8 +11,16 @@
 5. A model is called similar only if every required combination matches.
 6. The settings never change what I said the tunnel can't change.
 7. A conflict is reported only if no settings could match all of its combinations.
+8. After a drop that leaves the model distorted, settings that rest on a combination that I didn't
+   choose always carry the warning, and no others do. README.md says what counts as my choice.
+9. A file that was accepted before gets the same combinations, settings and exit code, unless one of
+   its numbers has the form `20^1/2`.
 
 ## Other rules
+- Favorites are the repeating variables: the exponents of the other quantities are kept small first,
+  and the sum of all exponents second. The favorites' order only breaks ties.
+- Every combination is required until it's dropped, and a drop is always allowed.
+- A match is exact. A near miss is a conflict, and the report says how near it is.
 - A combination that the program finds has its first-listed quantity above the fraction bar.
 - Pi1, Pi2 and so on are numbered simplest first, and with the better favorites first in a tie.
 - If there's a choice of which settings to leave free, the favorites are, best first.
