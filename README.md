@@ -68,9 +68,27 @@ as in `L^(-1/3)`, and needs those parentheses: `20^1/2` is 10. A unit is only a 
 converted.
 
 If you give too little, some settings are `free`, and others are written in terms of them, as in
-`4 / scale(speed)`. What a drop allows depends on how the other combinations are written, so name
-the ones that you mean to keep, or choose favorites. Without its `prefer` line, the wing above would
-keep `lift / (speed * chord * viscosity)` when Re is dropped, and its lift would be 6000 N.
+`4 / scale(speed)`.
+
+## What a drop rests on
+
+What a drop allows depends on how the other combinations are written, and the program can't tell
+which quantity you mean to neglect. Without its `prefer` line, the wing above keeps
+`lift / (speed * chord * viscosity)` when Re is dropped, and its lift is 6000 N and not 1500 N. So
+that table ends with:
+
+    Warning: the program chose Pi1, and another choice could give other settings.
+    Name the combinations that you mean to keep.
+
+A combination counts as your choice if:
+- you named it on a `combination` line, or
+- just one of its quantities isn't a favorite, and no product of the favorites alone is unitless.
+
+Any other is the program's choice. A table of settings gets the warning just when a combination that
+it still requires is the program's choice, and a dropped one doesn't scale by exactly 1. One whose
+scale depends on a free setting doesn't scale by exactly 1. This goes for the verdict's table, and
+for each one under "Dropping ... would allow". The warning names every such required combination,
+and doesn't change the exit code.
 
 ## What's proved and what's tested
 

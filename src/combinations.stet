@@ -94,6 +94,13 @@ pub fn find(
   chosen.rows
 }
 
+// Whether any product of `count` quantities is unitless, other than the empty one.
+pub fn exists(count: Size, dimensions: [Vector]) -> Bool {
+  var unitless = NullSpace(count)
+  for dimension in dimensions { unitless.add(dimension) }
+  not unitless.basis.is_empty()
+}
+
 // Returns a full set of combinations, simplest first, without regard to the engineer's own. There
 // may be spares, which can be built from earlier ones.
 fn candidates_of(count: Size, dimensions: [Vector], favorites: [Int]) -> List<Vector> {

@@ -78,12 +78,12 @@ pub fn parse(text: Str) -> Experiment {
 
 // Returns a vector for each dimension, with each quantity's power of it. Each vector is scaled to
 // whole numbers, which doesn't change what cancels it.
-pub fn Experiment.dimensions(self) -> List<Vector> {
+pub fn dimensions_of(quantities: [Quantity]) -> List<Vector> {
   claim every exponents: Numbers {
-    cancels_all(exponents, result) == has_no_units(@quantities, exponents)
+    cancels_all(exponents, result) == has_no_units(quantities, exponents)
   }
 
-  List.filled_by(Dimension.all.size, dimension => whole_powers(@quantities, dimension))
+  List.filled_by(Dimension.all.size, dimension => whole_powers(quantities, dimension))
 }
 
 fn whole_powers(quantities: [Quantity], dimension: Int) -> Vector {

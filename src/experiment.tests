@@ -22,7 +22,7 @@ test "a comment ends at a lone carriage return" {
 }
 
 test "fractional powers are scaled to whole ones" {
-  expect parse("quantity roughness T / L^(1/3)\nquantity area L L").dimensions()
+  expect dimensions_of(parse("quantity roughness T / L^(1/3)\nquantity area L L").quantities)
     == [vector_of([0, 0]), vector_of([-1, 6]), vector_of([1, 0])]
 }
 

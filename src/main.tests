@@ -273,6 +273,156 @@ test "a dropped combination isn't required, and its distortion is shown" with sc
     """))
 }
 
+const towed_ship = """
+  quantity drag M L T^-2 = 480000 [N]
+  quantity speed L / T = 10 [m/s]
+  quantity length L = 150 [m]
+  quantity density M L^-3
+  quantity viscosity M / (L T)
+  quantity gravity L T^-2
+  scale length = 1/25
+  same density viscosity gravity
+
+  """
+
+test "what a drop would allow has a warning if the program chose what stays" with scenarios {
+  expected = """
+    Unitless combinations:
+      Pi1 = speed * length * density / viscosity
+      Pi2 = drag / (speed * length * viscosity)
+      Pi3 = speed^2 / (length * gravity)
+
+    Not similar: the required combinations can't all match.
+      Pi1 and Pi3 can't match together:
+        Pi1^2 / Pi3 = length^3 * density^2 * gravity / viscosity^2
+        This has to scale by 1, but what is given scales it by 1/15625 ~ 6.4e-05.
+
+    Dropping Pi1 would allow:
+      Quantity   Setting  Scale (model/real)  Real    Model  Unit
+      drag       solved   1/125 ~ 0.008       480000  3840   N
+      speed      solved   1/5 ~ 0.2           10      2      m/s
+      length     given    1/25 ~ 0.04         150     6      m
+      density    given    1
+      viscosity  given    1
+      gravity    given    1
+      Pi1 is dropped, and scales by 1/125 ~ 0.008.
+      Warning: the program chose Pi2 and Pi3, and another choice could give other settings.
+      Name the combinations that you mean to keep.
+
+    Dropping Pi3 would allow:
+      Quantity   Setting  Scale (model/real)  Real    Model   Unit
+      drag       solved   1                   480000  480000  N
+      speed      solved   25                  10      250     m/s
+      length     given    1/25 ~ 0.04         150     6       m
+      density    given    1
+      viscosity  given    1
+      gravity    given    1
+      Pi3 is dropped, and scales by 15625.
+      Warning: the program chose Pi1 and Pi2, and another choice could give other settings.
+      Name the combinations that you mean to keep.
+    """
+  expect_run("-", towed_ship, printed(expected, exit_code: 1))
+}
+
+test "there's no warning if the favorites settle what stays" with scenarios {
+  lines = "prefer speed length density\ncombination Re = density speed length / viscosity"
+  expect_run("- --drop Re", towed_ship + lines, printed("""
+    Unitless combinations:
+      Re = speed * length * density / viscosity
+      Pi1 = speed^2 / (length * gravity)
+      Pi2 = drag / (speed^2 * length^2 * density)
+
+    Similar apart from Re: with these settings, the rest match.
+      Quantity   Setting  Scale (model/real)  Real    Model  Unit
+      drag       solved   1/15625 ~ 6.4e-05   480000  30.72  N
+      speed      solved   1/5 ~ 0.2           10      2      m/s
+      length     given    1/25 ~ 0.04         150     6      m
+      density    given    1
+      viscosity  given    1
+      gravity    given    1
+      Re is dropped, and scales by 1/125 ~ 0.008.
+    """))
+}
+
+const named_wing = """
+  quantity lift M L T^-2 = 24000 [N]
+  quantity speed L / T = 70 [m/s]
+  quantity chord L = 1.6 [m]
+  quantity density M L^-3
+  quantity viscosity M / (L T)
+  quantity sound L / T
+  combination Re = density speed chord / viscosity
+  combination Ma = speed / sound
+  scale chord = 1/4
+
+  """
+
+test "favorites that cancel among themselves settle nothing" with scenarios {
+  lines = "prefer speed chord density viscosity\nsame density viscosity sound"
+  expect_run("- --drop Re", named_wing + lines, printed("""
+    Unitless combinations:
+      Re = speed * chord * density / viscosity
+      Ma = speed / sound
+      Pi1 = lift / (speed * chord * viscosity)
+
+    Similar apart from Re: with these settings, the rest match.
+      Quantity   Setting  Scale (model/real)  Real   Model  Unit
+      lift       solved   1/4 ~ 0.25          24000  6000   N
+      speed      solved   1                   70     70     m/s
+      chord      given    1/4 ~ 0.25          1.6    0.4    m
+      density    given    1
+      viscosity  given    1
+      sound      given    1
+      Re is dropped, and scales by 1/4 ~ 0.25.
+      Warning: the program chose Pi1, and another choice could give other settings.
+      Name the combinations that you mean to keep.
+    """))
+}
+
+test "there's no warning if what was dropped matches anyway" with scenarios {
+  lines = "scale density = 4\nsame viscosity sound"
+  expect_run("- --drop Re", named_wing + lines, printed("""
+    Unitless combinations:
+      Re = speed * chord * density / viscosity
+      Ma = speed / sound
+      Pi1 = lift / (speed * chord * viscosity)
+
+    Similar apart from Re: with these settings, the rest match.
+      Quantity   Setting  Scale (model/real)  Real   Model  Unit
+      lift       solved   1/4 ~ 0.25          24000  6000   N
+      speed      solved   1                   70     70     m/s
+      chord      given    1/4 ~ 0.25          1.6    0.4    m
+      density    given    4
+      viscosity  given    1
+      sound      given    1
+      Re is dropped, and scales by 1.
+    """))
+}
+
+test "a scale that depends on a free setting isn't 1, and an angle is no choice" with scenarios {
+  lines = "quantity angle 1\nsame density viscosity angle"
+  expect_run("- --drop Re", named_wing + lines, printed("""
+    Unitless combinations:
+      Re = speed * chord * density / viscosity
+      Ma = speed / sound
+      Pi1 = angle
+      Pi2 = lift / (speed * chord * viscosity)
+
+    Similar apart from Re: with these settings, the rest match.
+      Quantity   Setting  Scale (model/real)  Real   Model                Unit
+      lift       solved   1/4 * scale(sound)  24000  6000 * scale(sound)  N
+      speed      solved   scale(sound)        70     70 * scale(sound)    m/s
+      chord      given    1/4 ~ 0.25          1.6    0.4                  m
+      density    given    1
+      viscosity  given    1
+      sound      free     any
+      angle      given    1
+      Re is dropped, and scales by 1/4 * scale(sound).
+      Warning: the program chose Pi2, and another choice could give other settings.
+      Name the combinations that you mean to keep.
+    """))
+}
+
 test "bad input is refused" with scenarios {
   (arguments, input, message) = each(
     ("missing", "", "\"missing\": no such file or folder"),

@@ -80,6 +80,15 @@ fn settings(experiment: Experiment, trial: Trial, model: Model) -> Text {
     text += "{combination.name} is dropped, and scales by {distortion}.\n"
   }
 
+  chosen = names_of(trial.to_warn_about(model))
+  if not chosen.is_empty() {
+    text += """
+      Warning: the program chose {listed(chosen)}, and another choice could give other settings.
+      Name the combinations that you mean to keep.
+
+      """
+  }
+
   text
 }
 

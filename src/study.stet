@@ -1,7 +1,9 @@
 // Names an experiment's combinations, and tries to match those that the engineer requires.
 import ./combinations { Flaw }
 import ./conflicts { Conflict, is_real, members_match }
-import ./experiment { Dimension, Experiment, Mistake, OwnCombination, Quantity, has_no_units }
+import ./experiment {
+  Dimension, Experiment, Mistake, OwnCombination, Quantity, dimensions_of, has_no_units,
+}
 import ./gauge { Gauge }
 import ./model { Model, Setup, keeps_givens }
 import ./scale { Scale, fits_all, multiply_to_one, readings }
@@ -12,7 +14,11 @@ import ./vector {
 
 part proofs/study
 
-pub data Combination { name: Text, exponents: Vector }
+pub data Combination {
+  name: Text,
+  exponents: Vector,
+  is_programs_choice: Bool,  // neither named by the engineer nor settled by the favorites
+}
 
 pub spec fn vectors_of(all: [Combination]) -> List<Vector> { all.map(each => each.exponents) }
 
@@ -50,7 +56,7 @@ pub fn combinations_of(experiment: Experiment) -> List<Combination> {
   claim if experiment.own_combinations.is_empty() { succeeds }
 
   own = experiment.own_combinations
-  dimensions = experiment.dimensions()
+  dimensions = dimensions_of(experiment.quantities)
   found = combinations.find(
     experiment.quantities.size,
     dimensions,
@@ -66,12 +72,29 @@ pub fn combinations_of(experiment: Experiment) -> List<Combination> {
     if not experiment.uses_name("Pi{number}") { names.push("Pi{number}") }
   }
 
-  all = List.filled_by(found.size, at => Combination { name: names[at], exponents: found[at] })
+  favorites = experiment.favorites.map(at => experiment.quantities[at])
+  do_favorites_cancel = combinations.exists(favorites.size, dimensions_of(favorites))
+  all = List.filled_by(found.size, at => {
+    is_settled = not do_favorites_cancel and count_outside(found[at], experiment.favorites) == 1
+    Combination {
+      name: names[at],
+      exponents: found[at],
+      is_programs_choice: at >= own.size and not is_settled,
+    }
+  })
+
   prove every each in found { has_no_units(experiment.quantities, numbers_of(each)) } by {
     canceling_is_mutual(each, dimensions)
   }
 
   all
+}
+
+// How many of a combination's quantities aren't favorites.
+fn count_outside(exponents: Vector, favorites: [Int]) -> Int {
+  List
+    .filled_by(exponents.size, at => at)
+    .count(at => not exponents[at].is_zero() and not favorites.has(at))
 }
 
 fn mistake_in(own: OwnCombination, flaw: Flaw) -> Mistake {
@@ -140,6 +163,13 @@ pub fn run_trial(setup: Setup, all: [Combination], dropped_names: [Text]) -> Tri
   }
 
   Trial { required, dropped, outcome: :not_similar(found) }
+}
+
+// Returns the required combinations that the program chose, if another choice could give other
+// settings. It couldn't if the dropped ones match too, since then every unitless product does.
+pub fn Trial.to_warn_about(self, solved: Model) -> List<Combination> {
+  if @dropped.all(each => scale.product(solved.scales, each.exponents).is_one()) { return [] }
+  @required.filter(each => each.is_programs_choice)
 }
 
 // What would happen if one more combination were dropped.

@@ -13,6 +13,7 @@ from concurrent.futures import ProcessPoolExecutor
 from dataclasses import dataclass, field
 from decimal import Decimal, getcontext
 from fractions import Fraction
+from itertools import takewhile
 from math import lcm
 
 getcontext().prec = 60
@@ -103,6 +104,7 @@ class Experiment:
     labels: dict = field(default_factory=dict)
     givens: dict = field(default_factory=dict)
     own: dict = field(default_factory=dict)
+    favorites: list = field(default_factory=list)
 
 
 def draw_number(rng):
@@ -151,7 +153,8 @@ def draw_experiment(rng):
             experiment.own[name] = product
             experiment.lines.append(f"combination {name} = {write(product)}")
 
-    experiment.lines += [f"prefer {name}" for name in rng.sample(names, rng.randint(0, 4))]
+    experiment.favorites = rng.sample(names, rng.randint(0, 4))
+    experiment.lines += [f"prefer {name}" for name in experiment.favorites]
     rng.shuffle(experiment.lines)
     return experiment
 
@@ -182,10 +185,31 @@ def read_shown(text):
 
 
 def read_table(section):
-    heading, *rows = [line for line in section.splitlines()[1:] if " is dropped, " not in line]
+    heading, *rows = takewhile(lambda line: " is dropped, " not in line, section.splitlines()[1:])
     starts = [match.start() for match in re.finditer(r"(?<=  )\S", heading)]
     cells = [[row[start:end].strip() for start, end in zip(starts, starts[1:] + [None])] for row in rows]
     return {name: rest for name, *rest in cells}
+
+
+def is_engineers_choice(name, combination, experiment):
+    favorites = experiment.favorites
+    are_independent = rank(experiment.units[each] for each in favorites) == len(favorites)
+    return name in experiment.own or (len(set(combination) - set(favorites)) == 1 and are_independent)
+
+
+def expected_warning(experiment, required, is_distorted):
+    chosen = [name for name, each in required.items() if not is_engineers_choice(name, each, experiment)]
+    if not is_distorted:
+        return []
+    if not chosen:
+        seen["distorted, with no warning"] += 1
+        return []
+    seen["warning"] += 1
+    names = " and ".join(filter(None, [", ".join(chosen[:-1]), chosen[-1]]))
+    return [
+        f"  Warning: the program chose {names}, and another choice could give other settings.",
+        "  Name the combinations that you mean to keep.",
+    ]
 
 
 def check_settings(section, experiment, combinations, dropped):
@@ -211,6 +235,10 @@ def check_settings(section, experiment, combinations, dropped):
     assert list(distortions) == [name for name in combinations if name in dropped]
     for name, combination in combinations.items():
         assert substitute(combination, scales) == read_shown(distortions.get(name, "1"))
+
+    is_distorted = any(substitute(combinations[name], scales) for name in dropped)
+    ending = section.splitlines()[2 + len(rows) + len(distortions) :]
+    assert ending == expected_warning(experiment, without(combinations, dropped), is_distorted)
 
     # A setting is free only if it can be chosen, and all that can be chosen are.
     unknowns = [name for name in rows if name not in experiment.givens]
@@ -342,5 +370,5 @@ if __name__ == "__main__":
     with ProcessPoolExecutor(4) as pool:
         total = sum(pool.map(kinds_checked, range(600)), Counter())
 
-    # Every kind of line, setting, verdict and refusal came up often enough to have been tested.
-    assert len(total) == 19 and min(total.values()) > 20, total
+    # Every kind of line, setting, verdict, warning and refusal came up often enough to have been tested.
+    assert len(total) == 21 and min(total.values()) > 20, total
