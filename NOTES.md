@@ -1,7 +1,13 @@
 # Notes
 
 ## Open questions about the spec
-None.
+- **Should there be a warning when one of my own combinations has two quantities that aren't
+  favorites?** By the rule there may be none, though the program had a choice. Take drag, speed,
+  length, density and viscosity, with `prefer speed length density` and
+  `combination Stokes = drag / (speed length viscosity)`. Either the Reynolds number or the drag
+  coefficient would complete the set, and either counts as my choice. The program takes the simpler,
+  Reynolds. At 1/25 in the same water, with `scale drag = 1/100`, dropping Stokes then scales speed
+  by 25, where the drag coefficient would scale it by 2.5.
 
 ## Rules that must always hold
 1. Every combination has exactly zero mass, zero length and zero time.

@@ -111,6 +111,9 @@ Proved:
 - If you give any scale, the verdict is a conflict just when no settings match all that is required.
   With nothing dropped, that's just when none keep every unitless product the same, listed or not.
   So favorites and your own combinations can't change that verdict.
+- Each combination is marked as your choice or the program's by the rule above. Those picked for a
+  table's warning are all the required ones that the program chose, or none if every dropped one
+  scales by exactly 1, whatever you choose for the free settings.
 
 In those, "settings" are any that the program could hold: products of fractional powers of whole
 numbers and of unknowns.
@@ -124,7 +127,7 @@ Checked on every run:
 Only tested:
 - Reading the file and the command line, which includes the scale that a `model` line comes to.
 - Writing the report, which is the only place where a scale factor is rounded. That includes the
-  model's values and how far off a dropped combination is.
+  model's values, how far off a dropped combination is, and printing the warning under each table.
 - That the program finishes without a crash, and that main exits with the verdict's code.
 - That names are distinct, which settings are left free, and why one of your combinations is refused.
 - That a conflict needs all of its members, that every single drop that would do is offered, and the
@@ -133,4 +136,5 @@ Only tested:
   to 4. With other powers the search may be cut short, and then a much smaller set may exist.
 
 test/reference.py checks the printed reports of 600 random experiments with arithmetic of its own.
-It draws every kind of line, real values and `--drop`, and checks the rounded digits too.
+It draws every kind of line, real values and `--drop`, and checks the rounded digits and the warnings
+too.

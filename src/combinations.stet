@@ -6,7 +6,7 @@ import ./null_space { NullSpace }
 import ./search
 import ./vector {
   Numbers, Vector, can_be_built, canceling_is_mutual, cancels_what_is_built, are_independent,
-  cancels, cancels_all, combine, dot, numbers_of, with_first_positive,
+  cancels, cancels_all, combine, dot, numbers_of, only_zero_is_left, with_first_positive,
 }
 
 pub spec fn is_unitless(combination: [Integer], dimensions: [Vector]) -> Bool {
@@ -96,9 +96,33 @@ pub fn find(
 
 // Whether any product of `count` quantities is unitless, other than the empty one.
 pub fn exists(count: Size, dimensions: [Vector]) -> Bool {
+  claim result == any product: Numbers {
+    product.items.size == count and cancels_all(product, dimensions) and not product.is_zero()
+  }
+
   var unitless = NullSpace(count)
-  for dimension in dimensions { unitless.add(dimension) }
-  not unitless.basis.is_empty()
+  for at, dimension in dimensions {
+    invariant unitless.width == count
+    invariant every vector in unitless.basis { is_unitless(vector, dimensions[..at]) }
+    invariant every row in unitless.rows { dimensions.has(row) }
+
+    unitless.add(dimension)
+  }
+
+  // NullSpace doesn't claim that its basis has no vector of zeros, so this looks.
+  if unitless.basis.first_where(vector => vector.any(each => not each.is_zero())) is some(vector) {
+    proof canceling_is_mutual(vector, dimensions)
+    prove cancels_all(numbers_of(vector), dimensions) and not numbers_of(vector).is_zero()
+    return true
+  }
+
+  prove every product: Numbers {
+    if product.items.size == count and cancels_all(product, dimensions) { product.is_zero() }
+  } by {
+    only_zero_is_left(product, unitless.rows, unitless.basis)
+  }
+
+  false
 }
 
 // Returns a full set of combinations, simplest first, without regard to the engineer's own. There

@@ -9,7 +9,7 @@ import ./model { Model, Setup, keeps_givens }
 import ./scale { Scale, fits_all, multiply_to_one, readings }
 import ./vector {
   Numbers, Vector, are_independent, can_be_built, canceling_is_mutual, cancels, cancels_all,
-  cancels_what_is_built, numbers_of,
+  cancels_what_is_built, entry, numbers_of,
 }
 
 part proofs/study
@@ -26,6 +26,18 @@ pub spec fn vectors_of(all: [Combination]) -> List<Vector> { all.map(each => eac
 pub type Outcome = similar(Model) | not_similar(List<Conflict>)
 
 pub data Trial { required: List<Combination>, dropped: List<Combination>, outcome: Outcome }
+
+// Whether just one of the combination's quantities isn't a favorite.
+spec fn has_one_outside(exponents: Vector, favorites: [Int]) -> Bool {
+  range_list(0, exponents.size).count(at => entry(exponents, at) != 0 and not favorites.has(at))
+    == 1
+}
+
+// Whether some product of the favorites alone is unitless.
+spec fn favorites_cancel(experiment: Experiment) -> Bool {
+  favorites = experiment.favorites.map(at => experiment.quantities[at])
+  any product: Numbers { has_no_units(favorites, product) and not product.is_zero() }
+}
 
 // Those that the engineer didn't name are Pi1, Pi2 and so on. No two have the same name.
 pub fn combinations_of(experiment: Experiment) -> List<Combination> {
@@ -55,6 +67,15 @@ pub fn combinations_of(experiment: Experiment) -> List<Combination> {
 
   claim if experiment.own_combinations.is_empty() { succeeds }
 
+  claim if succeeds {
+    every at, each in result {
+      each.is_programs_choice
+        == not (at < experiment.own_combinations.size
+          or (has_one_outside(each.exponents, experiment.favorites)
+            and not favorites_cancel(experiment)))
+    }
+  }
+
   own = experiment.own_combinations
   dimensions = dimensions_of(experiment.quantities)
   found = combinations.find(
@@ -72,10 +93,9 @@ pub fn combinations_of(experiment: Experiment) -> List<Combination> {
     if not experiment.uses_name("Pi{number}") { names.push("Pi{number}") }
   }
 
-  favorites = experiment.favorites.map(at => experiment.quantities[at])
-  do_favorites_cancel = combinations.exists(favorites.size, dimensions_of(favorites))
+  can_settle = are_favorites_independent(experiment)
   all = List.filled_by(found.size, at => {
-    is_settled = not do_favorites_cancel and count_outside(found[at], experiment.favorites) == 1
+    is_settled = can_settle and count_outside(found[at], experiment.favorites) == 1
     Combination {
       name: names[at],
       exponents: found[at],
@@ -88,6 +108,13 @@ pub fn combinations_of(experiment: Experiment) -> List<Combination> {
   }
 
   all
+}
+
+fn are_favorites_independent(experiment: Experiment) -> Bool {
+  claim result == not favorites_cancel(experiment)
+
+  favorites = experiment.favorites.map(at => experiment.quantities[at])
+  not combinations.exists(favorites.size, dimensions_of(favorites))
 }
 
 // How many of a combination's quantities aren't favorites.
@@ -168,6 +195,12 @@ pub fn run_trial(setup: Setup, all: [Combination], dropped_names: [Text]) -> Tri
 // Returns the required combinations that the program chose, if another choice could give other
 // settings. It couldn't if the dropped ones match too, since then every unitless product does.
 pub fn Trial.to_warn_about(self, solved: Model) -> List<Combination> {
+  claim if every each in @dropped { multiply_to_one(solved.scales, each.exponents) } {
+    result.is_empty()
+  } else {
+    result == @required.filter(each => each.is_programs_choice)
+  }
+
   if @dropped.all(each => scale.product(solved.scales, each.exponents).is_one()) { return [] }
   @required.filter(each => each.is_programs_choice)
 }

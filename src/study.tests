@@ -56,3 +56,16 @@ test "the advice on what to drop is right" (quantities: [Drawn; 7]) {
     }
   }
 }
+
+// The harm would be silence about a combination that could have been written another way.
+test "favorites only settle a combination if they leave no other for its quantities" (
+  quantities: [Drawn; 6],
+) {
+  for each in combinations_of(experiment_of(quantities)) {
+    if each.is_programs_choice { continue }
+    within_reach = List
+      .filled_by(quantities.size, at => at)
+      .filter(at => quantities[at].is_favorite or not each.exponents[at].is_zero())
+    expect combinations_of(experiment_of(within_reach.map(at => quantities[at]))).size == 1
+  }
+}

@@ -17,6 +17,10 @@ pub spec fn Numbers.at(self, at: Int) -> Int {
   if 0 <= at < @items.size { @items[at] } else { 0 }
 }
 
+pub spec fn Numbers.is_zero(self) -> Bool {
+  every item in @items { item == 0 }
+}
+
 pub spec fn numbers_of(vector: [Integer]) -> Numbers {
   claim result.items.size == vector.size
   claim every at in 0..vector.size { result.items[at] == vector[at].value() }

@@ -161,6 +161,48 @@ pub proof fn zero_needs_nothing(target: Numbers) {
   prove Recipe { weights: target, divisor: 1 }.builds(target, [])
 }
 
+proof fn zero_cancels(row: Numbers, zero: [Integer], count: Int) {
+  require every number in zero { number.value() == 0 }
+  decreases count
+  claim sum_of_products(row, zero, count) == 0
+
+  if count > 0 { zero_cancels(row, zero, count - 1) }
+}
+
+// The weighted sum of the rows is a multiple of `product`, so this adds up multiples of squares.
+proof fn squares_add_up(rows: [Vector], recipe: Recipe, product: Numbers, count: Int) {
+  require recipe.builds(product, rows), count <= product.items.size
+  decreases count
+  claim recipe.divisor * weighted_dot(rows, recipe.weights, product, count) >= 0
+  claim if weighted_dot(rows, recipe.weights, product, count) == 0 {
+    every at in 0..count { product.at(at) == 0 }
+  }
+
+  if count > 0 { squares_add_up(rows, recipe, product, count - 1) }
+}
+
+// If the basis has nothing left, the rows can build any product. One that also cancels them cancels
+// itself, and so is zero.
+pub proof fn only_zero_is_left(product: Numbers, rows: [Vector], basis: [Vector]) {
+  require explains(rows, basis, product.items.size), cancels_all(product, rows)
+  require every vector in basis {
+    vector.size == product.items.size and every number in vector { number.value() == 0 }
+  }
+
+  claim product.is_zero()
+
+  prove every vector in basis { cancels(product, vector) } by {
+    zero_cancels(product, vector, vector.size)
+  }
+
+  prove every recipe: Recipe {
+    if recipe.builds(product, rows) { product.is_zero() }
+  } by {
+    weighted_dot_of_canceled(rows, recipe.weights, product)
+    squares_add_up(rows, recipe, product, product.items.size)
+  }
+}
+
 // Returns `a * u - b * v`.
 spec fn mix(a: Int, u: Numbers, b: Int, v: Numbers, size: Int) -> Numbers {
   claim result.items.size == max(size, 0)
