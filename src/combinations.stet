@@ -102,7 +102,6 @@ pub fn exists(count: Size, dimensions: [Vector]) -> Bool {
 
   var unitless = NullSpace(count)
   for at, dimension in dimensions {
-    invariant unitless.width == count
     invariant every vector in unitless.basis { is_unitless(vector, dimensions[..at]) }
     invariant every row in unitless.rows { dimensions.has(row) }
 
@@ -112,7 +111,6 @@ pub fn exists(count: Size, dimensions: [Vector]) -> Bool {
   // NullSpace doesn't claim that its basis has no vector of zeros, so this looks.
   if unitless.basis.first_where(vector => vector.any(each => not each.is_zero())) is some(vector) {
     proof canceling_is_mutual(vector, dimensions)
-    prove cancels_all(numbers_of(vector), dimensions) and not numbers_of(vector).is_zero()
     return true
   }
 

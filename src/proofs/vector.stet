@@ -161,14 +161,6 @@ pub proof fn zero_needs_nothing(target: Numbers) {
   prove Recipe { weights: target, divisor: 1 }.builds(target, [])
 }
 
-proof fn zero_cancels(row: Numbers, zero: [Integer], count: Int) {
-  require every number in zero { number.value() == 0 }
-  decreases count
-  claim sum_of_products(row, zero, count) == 0
-
-  if count > 0 { zero_cancels(row, zero, count - 1) }
-}
-
 // The weighted sum of the rows is a multiple of `product`, so this adds up multiples of squares.
 proof fn squares_add_up(rows: [Vector], recipe: Recipe, product: Numbers, count: Int) {
   require recipe.builds(product, rows), count <= product.items.size
@@ -190,10 +182,6 @@ pub proof fn only_zero_is_left(product: Numbers, rows: [Vector], basis: [Vector]
   }
 
   claim product.is_zero()
-
-  prove every vector in basis { cancels(product, vector) } by {
-    zero_cancels(product, vector, vector.size)
-  }
 
   prove every recipe: Recipe {
     if recipe.builds(product, rows) { product.is_zero() }
