@@ -423,6 +423,18 @@ test "a scale that depends on a free setting isn't 1, and an angle is no choice"
     """))
 }
 
+test "a root without parentheses is refused" with scenarios {
+  input = """
+    quantity speed L / T
+    quantity length L
+    quantity gravity L T^-2
+    scale speed = {each("(1/20)^1/2", "20^5/2")}
+    same gravity
+    """
+  message = "line 4: `a^1/2` could mean two things, so use parentheses: `a^(1/2)` or `(a^1)/2`"
+  expect_run("-", input, refused(message))
+}
+
 test "bad input is refused" with scenarios {
   (arguments, input, message) = each(
     ("missing", "", "\"missing\": no such file or folder"),
