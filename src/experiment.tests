@@ -89,3 +89,30 @@ test "every line is read and counted, however it ends" (drawn: List<(Ending, Boo
   line = drawn.size + 2
   expect parse(text + "quantity last L\nprefer") fails Mistake { line, message: "expected a name" }
 }
+
+// Every place where a number can stand, with the text before and after it.
+table Place | before: Str                    | after: Str {
+  scale     | "scale length = "              | ""
+  real      | "quantity x L = "              | " [m]"
+  model     | "quantity x L = 3\nmodel x = " | ""
+  nested    | "scale length = 1:(7 * ("      | ")^2)"
+}
+
+test "a power that is divided is read as it looks, or refused if it looks like a root" {
+  place = each(Place.all)
+  base = each("20", "(1/20)", "1.5e3")
+  exponent = each("5", "-1", " 0.5", "(5)", "-(1/3)")
+  division = each("/2", "/0.5", " / 2", " /2", "/ 2", "/(2)")
+  line = "{place.before}{base}^{exponent}{division}{place.after}"
+  if division is "/2" | "/0.5" and not exponent.ends_with(")") {
+    expect mistake_in(line).contains("parentheses")
+  } else {
+    meant = "{place.before}({base}^{exponent}){division}{place.after}"
+    expect parse("quantity length L\n{line}") == parse("quantity length L\n{meant}")
+  }
+}
+
+test "dimensions and combinations may be divided right after a power" {
+  expect mistake_in(each("quantity x L^2/T", "quantity x L^2/1", "combination A = speed^2/1"))
+    == "nothing"
+}
