@@ -64,7 +64,8 @@ Lines may come in any order, and `#` starts a comment. Only `quantity` lines are
 | `model speed = 90 [m/s]` | The model's own value, for a quantity that has a real one. |
 
 Numbers are exact and above zero: `0.25`, `1:4`, `1.8e-5`, `(1/20)^(1/2)`. A power may be a fraction,
-as in `L^(-1/3)`, and needs those parentheses: `20^1/2` is 10. A unit is only a label, and is never
+as in `L^(-1/3)`, and needs those parentheses. The number `20^5/2` is refused, so write `20^(5/2)`
+for the root, and `(20^5)/2` or `20^5 / 2` for the half. A unit is only a label, and is never
 converted.
 
 If you give too little, some settings are `free`, and others are written in terms of them, as in

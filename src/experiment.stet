@@ -145,7 +145,7 @@ fn read_powers(edit input: Scanner) -> List<Ratio> {
   }
 
   var powers = List.filled(Dimension.all.size, Ratio.from_int(0))
-  for factor in formula.read(edit input) {
+  for factor in formula.read(edit input, :names) {
     :name(symbol) = factor.base
       else fail input.error("dimensions can't have a number in them: write a root as L^(1/2)")
     at = Dimension.all.find_where(dimension => dimension.symbol == symbol)
@@ -161,7 +161,7 @@ fn Experiment.read_combination(edit self, edit input: Scanner, line: Int) {
   @check_is_new(name, input)
   input.expect_token("=")
   var exponents = List.filled(@quantities.size, Ratio.from_int(0))
-  for factor in formula.read(edit input) {
+  for factor in formula.read(edit input, :names) {
     :name(quantity) = factor.base else fail input.error("a combination can't have a number in it")
     at = @position_of(quantity) else fail input.error("no quantity is named {quantity}")
     exponents[at] = exponents[at].add(factor.exponent)
@@ -219,7 +219,7 @@ fn read_measurement(edit input: Scanner) -> Measurement {
 }
 
 fn read_number(edit input: Scanner) -> Scale {
-  factors = formula.read(edit input)
+  factors = formula.read(edit input, :numbers)
   for factor in factors {
     if factor.base is :name(name) {
       fail input.error("expected a number, but found {name} (a unit goes in brackets, as in [m/s])")

@@ -10,21 +10,26 @@ pub type Base = name(Text) | number(Positive)
 pub type Positive = Integer where it.sign() > 0
 pub data Factor { base: Base, exponent: Ratio }
 
+// What a product should be made of. Dimensions and combinations have names.
+pub type Kind = names | numbers
+
 const digits = ascii_set("0123456789")
 
 // Reads a product, and stops at the first thing that can't continue it.
-pub fn read(edit input: Scanner) -> List<Factor> {
-  read_product(edit input) catch TooDeep {} { fail input.error("too many nested parentheses") }
+pub fn read(edit input: Scanner, kind: Kind) -> List<Factor> {
+  read_product(edit input, kind) catch TooDeep {} {
+    fail input.error("too many nested parentheses")
+  }
 }
 
-fn read_product(edit input: Scanner) -> List<Factor> {
+fn read_product(edit input: Scanner, kind: Kind) -> List<Factor> {
   max_depth 100
 
   var factors = List<Factor>(), is_divisor = false, is_ratio = false
   loop {
     var operand = List<Factor>()
     if input.eat_token("(") {
-      operand = read_product(edit input)
+      operand = read_product(edit input, kind)
       input.expect_token(")")
     } else if is_at_name(edit input) {
       operand = [Factor { base: :name(read_name(edit input)), exponent: Ratio.from_int(1) }]
@@ -32,7 +37,7 @@ fn read_product(edit input: Scanner) -> List<Factor> {
       operand = read_number(edit input)
     }
 
-    written = if input.eat_token("^") { read_exponent(edit input) } else { Ratio.from_int(1) }
+    written = if input.eat_token("^") { read_exponent(edit input, kind) } else { Ratio.from_int(1) }
     power = if is_divisor { written.neg() } else { written }
     for factor in operand {
       factors.push(Factor { ..factor, exponent: factor.exponent.mul(power) })
@@ -90,7 +95,7 @@ fn read_number(edit input: Scanner) -> List<Factor> {
 }
 
 // Reads what follows a `^`, such as 2, -0.5 or (-3/2).
-fn read_exponent(edit input: Scanner) -> Ratio {
+fn read_exponent(edit input: Scanner, kind: Kind) -> Ratio {
   is_outer_negative = eat_sign(edit input)
   has_parentheses = input.eat_token("(")
   is_inner_negative = has_parentheses and eat_sign(edit input)
@@ -106,6 +111,8 @@ fn read_exponent(edit input: Scanner) -> Ratio {
     }
 
     input.expect_token(")")
+  } else if kind is :numbers and input.rest.bytes is ['/', '0'..='9', ..] {
+    fail input.error("`a^1/2` could mean two things, so use parentheses: `a^(1/2)` or `(a^1)/2`")
   }
 
   exponent = Ratio(significand, denominator)

@@ -1,15 +1,15 @@
 import scan
 
-fn read_all(text: Str) -> List<Factor> {
+fn read_all(text: Str, kind: Kind = :names) -> List<Factor> {
   var input = scan.new(text)
-  factors = read(edit input)
+  factors = read(edit input, kind)
   input.expect_end()
   factors
 }
 
 // Returns the formula as it's written back, or why it was refused.
-fn rewritten(text: Str) -> Text {
-  write(read_all(text) catch e { return e.message })
+fn rewritten(text: Str, kind: Kind = :names) -> Text {
+  write(read_all(text, kind) catch e { return e.message })
 }
 
 test "products, quotients and powers" {
@@ -22,11 +22,11 @@ test "products, quotients and powers" {
 }
 
 test "numbers are kept exactly" {
-  expect rewritten("1:20") == "1 / 20"
-  expect rewritten("1.8e-5") == "18 / 10^6"
-  expect rewritten(".5E+3") == "5 * 10^2"
-  expect rewritten("(1/20)^(1/2)") == "1 / 20^(1/2)"
-  expect rewritten("1e99999999999999999999") == "10^99999999999999999999"
+  expect rewritten("1:20", :numbers) == "1 / 20"
+  expect rewritten("1.8e-5", :numbers) == "18 / 10^6"
+  expect rewritten(".5E+3", :numbers) == "5 * 10^2"
+  expect rewritten("(1/20)^(1/2)", :numbers) == "1 / 20^(1/2)"
+  expect rewritten("1e99999999999999999999", :numbers) == "10^99999999999999999999"
 }
 
 test "what could be misread is refused" {
@@ -34,7 +34,10 @@ test "what could be misread is refused" {
     expect rewritten(text) == "`a / b c` could mean two things, so write `a / (b c)` or `a c / b`"
   }
 
-  for text in ["1 500", "1 1/2", "1,500", "L^2^3", "1.2.3"] { expect read_all(text) fails _ }
+  for text in ["1 500", "1 1/2", "1,500", "L^2^3", "1.2.3"] {
+    expect read_all(text, each(Kind.all)) fails _
+  }
+
   for text in ["0", "1/0.0", "-4"] { expect rewritten(text) == "a number has to be above zero" }
   expect rewritten("") == "expected a name or a number"
   expect rewritten("L^") == "expected an exponent"

@@ -5,7 +5,7 @@ import ./scale { Scale }
 
 pub fn scale_of(text: Str) -> Scale {
   var input = scan.new(text)
-  factors = formula.read(edit input)
+  factors = formula.read(edit input, :numbers)
   input.expect_end()
   Scale.of(factors)
 }
