@@ -435,6 +435,29 @@ test "a root without parentheses is refused" with scenarios {
   expect_run("-", input, refused(message))
 }
 
+test "a factor in parentheses multiplies what comes before it" with scenarios {
+  input = """
+    quantity speed L/T
+    quantity chord L
+    quantity density M L^-3
+    quantity viscosity M (L T)^-1
+    combination Re = density (speed chord) / viscosity
+    scale chord = 2^3 / 32
+    same density viscosity
+    """
+  expect_run("-", input, printed("""
+    Unitless combinations:
+      Re = speed * chord * density / viscosity
+
+    Similar: with these settings, every required combination matches.
+      Quantity   Setting  Scale (model/real)
+      speed      solved   4
+      chord      given    1/4 ~ 0.25
+      density    given    1
+      viscosity  given    1
+    """))
+}
+
 test "bad input is refused" with scenarios {
   (arguments, input, message) = each(
     ("missing", "", "\"missing\": no such file or folder"),
