@@ -116,3 +116,9 @@ test "dimensions and combinations may be divided right after a power" {
   expect mistake_in(each("quantity x L^2/T", "quantity x L^2/1", "combination A = speed^2/1"))
     == "nothing"
 }
+
+test "a parenthesis doesn't multiply a number" {
+  place = each(Place.all)
+  number = each("2 (1/2)", "2(1/2)", "(2) (3)", "70 (m/s)")
+  expect mistake_in("{place.before}{number}{place.after}").starts_with("expected")
+}

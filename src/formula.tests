@@ -30,7 +30,7 @@ test "numbers are kept exactly" {
 }
 
 test "what could be misread is refused" {
-  for text in ["M / L T", "1 / L T"] {
+  for text in ["M / L T", "1 / L T", "M / L (T)"] {
     expect rewritten(text) == "`a / b c` could mean two things, so write `a / (b c)` or `a c / b`"
   }
 
@@ -90,4 +90,28 @@ test "a ratio is all of its left side over all of its right side, or else is ref
   }
 
   expect found == meant
+}
+
+table Link | text: Str {
+  times    | " * "
+  over     | "/"
+  ratio    | " : "
+  space    | " "
+}
+
+test "a name means the same in parentheses, and needs no space before them" (
+  drawn: List<(Link, Bool, Bool)>,
+) {
+  var bare = "a", wrapped = "a", tight = "a"
+  for at, (link, is_wrapped, is_raised) in drawn.first_items(4) {
+    power = if is_raised { "^-2" } else { "" }
+    factor = if is_wrapped { "(x{at}){power}" } else { "x{at}{power}" }
+    bare += "{link.text}x{at}{power}"
+    wrapped += link.text + factor
+    tight += if is_wrapped { link.text.trim() + factor } else { link.text + factor }
+  }
+
+  // That goes for a refusal too.
+  expect rewritten(wrapped) == rewritten(bare)
+  expect rewritten(tight) == rewritten(bare)
 }
