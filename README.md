@@ -63,6 +63,9 @@ Lines may come in any order, and `#` starts a comment. Only `quantity` lines are
 | `same density viscosity` | What the tunnel can't change, so its scale is 1. |
 | `model speed = 90 [m/s]` | The model's own value, for a quantity that has a real one. |
 
+In dimensions and combinations, a name or a factor in parentheses multiplies what comes before it,
+as in `M (L T)^-1`.
+
 Numbers are exact and above zero: `0.25`, `1:4`, `1.8e-5`, `(1/20)^(1/2)`. A power may be a fraction,
 as in `L^(-1/3)`, and needs those parentheses. The number `20^5/2` is refused, so write `20^(5/2)`
 for the root, and `(20^5)/2` or `20^5 / 2` for the half. A unit is only a label, and is never

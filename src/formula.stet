@@ -51,7 +51,7 @@ fn read_product(edit input: Scanner, kind: Kind) -> List<Factor> {
       is_divisor = true
     } else if input.eat_token(":") {
       (is_divisor, is_ratio) = (true, true)
-    } else if not is_at_name(edit input) {
+    } else if not (is_at_name(edit input) or (kind is :names and input.peek() == '(')) {
       return factors
     } else if is_divisor and factors.any(factor => factor.base is :name(_)) {
       fail input.error("`a / b c` could mean two things, so write `a / (b c)` or `a c / b`")
