@@ -458,6 +458,14 @@ test "a factor in parentheses multiplies what comes before it" with scenarios {
     """))
 }
 
+test "a refusal shows the character that can't be read" with scenarios {
+  (line, message) = each(
+    ("quantity ρ₀ M L^-3", "can't read `₀` (U+2080): a name has only letters, digits and _"),
+    ("quantity area L²", "can't read `²` (U+00B2): expected the end"),
+  )
+  expect_run("-", "quantity speed L / T\n{line}\n", refused("line 2: {message}"))
+}
+
 test "bad input is refused" with scenarios {
   (arguments, input, message) = each(
     ("missing", "", "\"missing\": no such file or folder"),
