@@ -122,3 +122,30 @@ test "a parenthesis doesn't multiply a number" {
   number = each("2 (1/2)", "2(1/2)", "(2) (3)", "70 (m/s)")
   expect mistake_in("{place.before}{number}{place.after}").starts_with("expected")
 }
+
+// Between them, these have every kind of line and of token.
+const good_lines: List<Text> = [
+  "quantity speed_2 M (L T)^-(1/2) / L^0.5 = 1.8e-5 * 3",
+  "prefer speed, length",
+  "combination speed_1 = speed^2 / (length * speed)",
+  "scale length = 1:20^(+2)",
+  "same speed length",
+  "model x = 0.5",
+]
+
+test "wherever a stray character is put, the line is refused and the message shows it" {
+  line = each(good_lines)
+  stray = each('₀', '²', '·', '−', '%', '\\', '\u{a0}', '\u{200b}', '\u{301}', '\u{1}', '🙂')
+  before = "quantity x L = 3\n"
+  expect mistake_in(before + line) == "nothing"
+  for at in 0..=line.size {
+    expect mistake_in("{before}{line[..at]}{stray}{line[at..]}").contains("`{stray}`")
+  }
+}
+
+test "a character isn't blamed where the line wasn't refused at it" {
+  expect mistake_in("quantity x L = 3 [m²]  # ρ₀") == "nothing"
+  expect mistake_in("prefer sped, length  # ρ₀") == "no quantity is named sped"
+  expect mistake_in("quantity speed L²") == "speed is listed twice"
+  expect mistake_in("quantity x L = 3 [m²] 4") == "expected the end"
+}
