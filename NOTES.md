@@ -37,6 +37,8 @@
 - A quantity's scale can be given only once, even if the two lines would agree.
 - `a / b c`, `a / b (c)`, `1:100/3` and `1:4*10^3` are refused as ambiguous. Parentheses nested
   about 100 deep are refused too, and so are `2 (1/2)` and `70 (m/s)` as numbers.
+- If a line is refused at a character that the file's forms have no use for, such as the last of
+  `ρ₀` or `L²`, the message shows it and its Unicode number.
 - Rounded values have six significant digits. One that floats can't be trusted with, such as 1e400,
   is shown only in its exact form. One that is halfway, such as 0.1234575, may round either way.
 - A scale that would round to 1, but isn't 1, is shown with its miss, as in `~ 1 + 1.80898e-06`.

@@ -1,5 +1,6 @@
 // Reads the file in which an engineer describes an experiment. README.md has its format.
 import scan { Scanner }
+import unicode
 import ./formula
 import ./model { Setup }
 import ./ratio { Ratio, in_common_unit, weighted_total }
@@ -64,7 +65,7 @@ pub fn parse(text: Str) -> Experiment {
           experiment.read_line(keyword, edit input, at + 1)
         }
       } catch e {
-        fail Mistake { line: at + 1, message: e.message }
+        fail Mistake { line: at + 1, message: explained(e, line) }
       }
     }
   }
@@ -74,6 +75,22 @@ pub fn parse(text: Str) -> Experiment {
   }
 
   experiment
+}
+
+// Adds the character that the line was refused at, if that's a stray one. Its code is given too,
+// since it may be invisible, or look like another.
+fn explained(mistake: scan.ParseError, line: Str) -> Text {
+  stray = leading_stray(line[mistake.offset..]) else return mistake.message
+  "can't read `{stray}` (U+{Int(stray).hex(4).upper_ascii()}): {mistake.message}"
+}
+
+// Apart from letters, this is all that the file's forms use outside comments and units.
+const usable = "0123456789_ \t\u{c}*/:^()[]=,.+-#"
+
+// Returns the first character, if the file's forms have no use for it.
+fn leading_stray(text: Str) -> Char? {
+  first = try text.chars.next()
+  if unicode.is_letter(first) or usable.contains("{first}") { none } else { first }
 }
 
 // Returns a vector for each dimension, with each quantity's power of it. Each vector is scaled to
@@ -114,6 +131,16 @@ fn read_keyword(edit input: Scanner) -> Keyword {
   )
 }
 
+// A name that's cut short isn't looked up, or ρ₀ could be refused as a second ρ.
+fn read_name(edit input: Scanner) -> Text {
+  name = formula.read_name(edit input)
+  if leading_stray(input.rest) is not none {
+    fail input.error("a name has only letters, digits and _")
+  }
+
+  name
+}
+
 fn Experiment.read_line(edit self, keyword: Keyword, edit input: Scanner, line: Int) {
   match keyword {
     :quantity => @read_quantity(edit input)
@@ -132,7 +159,7 @@ fn Experiment.read_line(edit self, keyword: Keyword, edit input: Scanner, line: 
 }
 
 fn Experiment.read_quantity(edit self, edit input: Scanner) {
-  name = formula.read_name(edit input)
+  name = read_name(edit input)
   @check_is_new(name, input)
   powers = read_powers(edit input)
   real = if input.eat_token("=") { some(read_measurement(edit input)) } else { none }
@@ -157,7 +184,7 @@ fn read_powers(edit input: Scanner) -> List<Ratio> {
 }
 
 fn Experiment.read_combination(edit self, edit input: Scanner, line: Int) {
-  name = formula.read_name(edit input)
+  name = read_name(edit input)
   @check_is_new(name, input)
   input.expect_token("=")
   var exponents = List.filled(@quantities.size, Ratio.from_int(0))
@@ -240,7 +267,7 @@ fn Experiment.read_positions(self, edit input: Scanner) -> List<Int> {
 }
 
 fn Experiment.read_position(self, edit input: Scanner) -> Int {
-  name = formula.read_name(edit input)
+  name = read_name(edit input)
   @position_of(name) else fail input.error("no quantity is named {name}")
 }
 

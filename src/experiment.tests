@@ -149,3 +149,8 @@ test "a character isn't blamed where the line wasn't refused at it" {
   expect mistake_in("quantity speed L²") == "speed is listed twice"
   expect mistake_in("quantity x L = 3 [m²] 4") == "expected the end"
 }
+
+test "a name isn't taken for the one that it begins with" {
+  expect mistake_in(each("quantity speed₀ L", "combination speed₀ = length", "same sped₀"))
+    == "can't read `₀` (U+2080): a name has only letters, digits and _"
+}
