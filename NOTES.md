@@ -1,13 +1,10 @@
 # Notes
 
 ## Open questions about the spec
-- **Should there be a warning when one of my own combinations has two quantities that aren't
-  favorites?** By the rule there may be none, though the program had a choice. Take drag, speed,
-  length, density and viscosity, with `prefer speed length density` and
-  `combination Stokes = drag / (speed length viscosity)`. Either the Reynolds number or the drag
-  coefficient would complete the set, and either counts as my choice. The program takes the simpler,
-  Reynolds. At 1/25 in the same water, with `scale drag = 1/100`, dropping Stokes then scales speed
-  by 25, where the drag coefficient would scale it by 2.5.
+- **Should "out of reach" carry the warning when its set has a combination that the program chose?**
+  Only tables get it, as the rule says. But take examples/wing.txt without its `prefer` line, and
+  with `limit lift <= 2000`. Dropping Re is then out of reach, since the program's Pi1 puts the lift
+  at 6000 N. With the lift coefficient in its place, the lift would be 1500 N, and within the limit.
 
 ## Rules that must always hold
 1. Every combination has exactly zero mass, zero length and zero time.
@@ -18,9 +15,14 @@
 6. The settings never change what I said the tunnel can't change.
 7. A conflict is reported only if no settings could match all of its combinations.
 8. After a drop that leaves the model distorted, settings that rest on a combination that I didn't
-   choose always carry the warning, and no others do. README.md says what counts as my choice.
+   choose always carry the warning, and no others do. README.md says what counts as my choice, and
+   which case that misses.
 9. A file that was accepted before gets the same combinations, settings and exit code, unless one of
    its numbers has the form `20^1/2`.
+10. A table is offered only if some matching settings keep every limit exactly, and "out of reach"
+    is said only if none do. A value exactly on its limit is within it.
+11. Every value in a range, as it's shown, can be had in settings that match and keep every limit.
+12. A file with no limit gets the same report and exit code as before there were limits.
 
 ## Other rules
 - Favorites are the repeating variables: the exponents of the other quantities are kept small first,
@@ -32,13 +34,19 @@
 - If there's a choice of which settings to leave free, the favorites are, best first.
 - The report has one conflict for each combination that can't match along with the earlier ones
   that can, and not every set that conflicts. Every single drop that would be enough is shown.
-- If no combination is required, the model isn't called similar, and the exit code is 0.
+- If no combination is required, the model isn't called similar, and the exit code is 0 unless the
+  limits are out of reach.
+- If several sets can't hold within the limits, one is shown, and it may not be the shortest.
+- Limits don't change which settings are free or which tables get the warning, even if they leave
+  just one value.
 - A line ends with LF, CR LF or CR.
 - A quantity's scale can be given only once, even if the two lines would agree.
 - `a / b c`, `a / b (c)`, `1:100/3` and `1:4*10^3` are refused as ambiguous. Parentheses nested
   about 100 deep are refused too, and so are `2 (1/2)` and `70 (m/s)` as numbers.
 - If a line is refused at a character that the file's forms have no use for, such as the last of
-  `ρ₀` or `L²`, the message shows it and its Unicode number.
+  `ρ₀` or `L²`, the message shows it and its Unicode number. So it does for a misplaced `<` or `>`.
 - Rounded values have six significant digits. One that floats can't be trusted with, such as 1e400,
   is shown only in its exact form. One that is halfway, such as 0.1234575, may round either way.
+- The end of a range, or the bound that a limit would have to be, is never rounded the wrong way. If
+  it's above 1e300 or below 1e-300, it's written exactly.
 - A scale that would round to 1, but isn't 1, is shown with its miss, as in `~ 1 + 1.80898e-06`.

@@ -94,6 +94,13 @@ scale depends on a free setting doesn't scale by exactly 1. This goes for the ve
 for each one under "Dropping ... would allow". The warning names every such required combination,
 and doesn't change the exit code.
 
+The warning misses one case. If a combination of your own has two quantities that aren't favorites,
+either of two others may complete the set, and both count as your choice. Take drag, speed, length,
+density and viscosity, with `prefer speed length density` and
+`combination Stokes = drag / (speed length viscosity)`. The program adds the Reynolds number, where
+the drag coefficient would do as well. At 1/25 in the same water, with `scale drag = 1/100`, dropping
+Stokes then scales speed by 25 with no warning, and the drag coefficient would scale it by 2.5.
+
 ## What's proved and what's tested
 
 The proofs start from the experiment as it has been read, and stop at the results that the report is
