@@ -2,6 +2,7 @@
 // output.
 import big { Integer }
 import printf
+import ./estimate { Estimate, compare }
 import ./formula { Factor }
 import ./ratio { Ratio, in_common_unit }
 import ./scale { Scale }
@@ -42,20 +43,71 @@ pub fn exact(scale: Scale) -> Text {
 // Returns the value to six significant digits, or none if it has unknowns or is too extreme for
 // floats to get those right.
 pub fn rounded(scale: Scale) -> Text? {
-  var logarithm = 0.0, magnitude = 0.0
-  for factor in scale.factors {
-    :number(number) = factor.base else return none
-    exponent = try factor.exponent.numerator.divide_to_float(factor.exponent.denominator)
-    term = exponent * (try number.to_float()).log10()
-    logarithm += term
-    magnitude += term.abs()
-  }
-
+  Estimate { logarithm, magnitude } = try Estimate.of(scale)
   if magnitude > 1e6 or logarithm.abs() > 300.0 { return none }
   six_digits(F64(10).pow(logarithm))
 }
 
 fn six_digits(value: F64) -> Text { printf.format_double(value, 'g', 6) }
+
+// Writes the least six-digit number that's at least the value, or else the exact value.
+pub fn rounded_up(scale: Scale) -> Text { SixDigits.at_least(scale)?.text() else exact(scale) }
+
+// Writes the greatest six-digit number that's at most the value, or else the exact value.
+pub fn rounded_down(scale: Scale) -> Text { SixDigits.at_most(scale)?.text() else exact(scale) }
+
+// Writes the ends of a range so that both are in it. They're exact if no six-digit number is.
+pub fn rounded_inward(least: Scale, most: Scale) -> (Text, Text) {
+  (low, high) = (SixDigits.at_least(least), SixDigits.at_most(most))
+  if low is some(first) and high is some(last) and first.steps > last.steps {
+    return (exact(least), exact(most))
+  }
+
+  (low?.text() else exact(least), high?.text() else exact(most))
+}
+
+// A number with six significant digits, by how many such numbers it is above 1, or below if that's
+// negative. So 1.00001 is one step, and 0.999999 is minus one.
+data SixDigits { steps: Int }
+
+const steps_per_decade = 900_000
+
+// Like any other rounded value, these go from 1e-300 to 1e300.
+const max_steps = 300 * steps_per_decade
+
+fn SixDigits.digits(self) -> Int { 100_000 + @steps.floor_mod(steps_per_decade) }
+
+fn SixDigits.tens(self) -> Int { @steps.floor_div(steps_per_decade) - 5 }
+
+fn SixDigits.text(self) -> Text { six_digits(F64(@digits()) * F64(10).pow(F64(@tens()))) }
+
+fn SixDigits.value(self) -> Scale {
+  Scale.of([
+    Factor { base: :number(Integer.from_int(@digits())), exponent: Ratio.from_int(1) },
+    Factor { base: :number(Integer.from_int(10)), exponent: Ratio.from_int(@tens()) },
+  ])
+}
+
+fn SixDigits.at_least(scale: Scale) -> SixDigits? {
+  var low = -max_steps, high = max_steps
+  if compare(scale, SixDigits { steps: low }.value()) < 0 { return none }
+  if compare(scale, SixDigits { steps: high }.value()) > 0 { return none }
+  while low < high {
+    middle = (low + high).floor_div(2)
+    if compare(scale, SixDigits { steps: middle }.value()) > 0 {
+      low = middle + 1
+    } else {
+      high = middle
+    }
+  }
+
+  SixDigits { steps: low }
+}
+
+fn SixDigits.at_most(scale: Scale) -> SixDigits? {
+  above = try SixDigits.at_least(scale)
+  if above.value().equals(scale) { above } else { SixDigits { steps: above.steps - 1 } }
+}
 
 // Returns the value less 1, or none if it's too extreme to work out. The subtraction is exact,
 // since floats would lose the very digits that are wanted.

@@ -1,4 +1,5 @@
 import ./helpers { scale_of }
+import ./order
 
 test "exact values are written in their plainest form" {
   (value, expected) = each(
@@ -75,4 +76,47 @@ test "a scale that isn't 1 shows which way it's off, and by how much" (
   // Six digits can leave just one for the miss.
   tolerance = if expected.abs() < 4e-7 { 1e-5 * expected.abs() } else { 5.1e-6 }
   expect shown.sign() == expected.sign() and (shown - expected).abs() <= tolerance
+}
+
+test "a value is rounded up or down to six digits, and left alone if it has no more" {
+  (value, down, up) = each(
+    ("280/3", "93.3333", "93.3334"),
+    ("90", "90", "90"),
+    ("0.1 * 3", "0.3", "0.3"),
+    ("1.8e-5", "1.8e-05", "1.8e-05"),
+    ("999999.5", "999999", "1e+06"),
+    ("1.{"0".repeat(400)}1", "1", "1.00001"),
+    ("0.{"9".repeat(40)}", "0.999999", "1"),
+    ("(1000000001 / 1000000000)^1000000000", "2.71828", "2.71829"),
+    ("1e300", "1e+300", "1e+300"),
+    ("1e-300", "1e-300", "1e-300"),
+    ("1e301", "10^301", "10^301"),
+    ("1e-400", "(1/10)^400", "(1/10)^400"),
+  )
+  expect (rounded_down(scale_of(value)), rounded_up(scale_of(value))) == (down, up)
+}
+
+test "a range is rounded inward, or written exactly if it has no six-digit number" {
+  (least, most, expected) = each(
+    ("14/45", "0.8", ("0.311112", "0.8")),
+    ("90", "90", ("90", "90")),
+    ("0.9999999", "1.0000001", ("1", "1")),
+    ("28/9", "28/9", ("28/9", "28/9")),
+    ("2^(1/2)", "1.414219", ("2^(1/2)", "1414219/1000000")),
+    ("1e-400", "1/3", ("(1/10)^400", "0.333333")),
+  )
+  expect rounded_inward(scale_of(least), scale_of(most)) == expected
+}
+
+test "either end of a range can be typed back in, and is in the range" (
+  ends: [(Positive, i8, Denominator); 2],
+) {
+  values = ends.map(((number, above, below)) => scale_of("{number}^({above}/{below})"))
+  first = if order.against_one(values[0].divided_by(values[1])) > 0 { 1 } else { 0 }
+  (least, most) = (values[first], values[1 - first])
+  (low, high) = rounded_inward(least, most)
+  for end in [scale_of(low), scale_of(high)] {
+    expect order.against_one(end.divided_by(least)) >= 0
+    expect order.against_one(end.divided_by(most)) <= 0
+  }
 }
