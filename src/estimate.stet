@@ -1,4 +1,5 @@
 // Works out roughly how large a scale is, in floats.
+import big { Integer }
 import ./order
 import ./scale { Scale }
 
@@ -16,6 +17,19 @@ pub fn Estimate.of(scale: Scale) -> Estimate? {
     term = exponent * (try number.to_float()).log10()
     logarithm += term
     magnitude += term.abs()
+  }
+
+  Estimate { logarithm, magnitude }
+}
+
+// Estimates a product from the estimates of its parts, each raised to its exponent.
+pub fn Estimate.of_product(parts: [Estimate?], exponents: [Integer]) -> Estimate? {
+  var logarithm = 0.0, magnitude = 0.0
+  for at, exponent in exponents {
+    if exponent.is_zero() { continue }
+    (part, times) = (try parts[at], try exponent.to_float())
+    logarithm += times * part.logarithm
+    magnitude += times.abs() * part.magnitude
   }
 
   Estimate { logarithm, magnitude }
