@@ -1,14 +1,16 @@
 // Solves for the settings that make a model similar to the real thing.
+import ./limit { Limit }
 import ./null_space { NullSpace }
 import ./ratio { Ratio }
 import ./scale { Scale, multiply_to_one, product }
 import ./vector { Vector }
 
-// What the engineer says about a model, with one item for each quantity.
+// What the engineer says about a model. There's a name and a given for each quantity.
 pub data Setup {
   names: List<Text>,
   givens: List<Scale?>,  // the model's value over the real one, or none if it's to be solved for
   favorites: List<Int>,
+  limits: List<Limit> = [],
 } where names.size == givens.size
 
 // A model that is similar to the real thing. Only `solve` can make one.
