@@ -2,10 +2,11 @@
 import scan { Scanner }
 import unicode
 import ./formula
+import ./limit { Limit, Side }
 import ./model { Setup }
 import ./ratio { Ratio, in_common_unit, weighted_total }
 import ./scale { Scale }
-import ./vector { Numbers, Vector, cancels, cancels_all }
+import ./vector { Numbers, Vector, cancels, cancels_all, unit_vector }
 
 pub table Dimension | symbol: Str {
   mass              | "M"
@@ -43,27 +44,31 @@ pub type Experiment {
   pub readonly quantities: List<Quantity> = [],
   pub readonly favorites: List<Int> = [],  // positions in `quantities`, best first
   pub readonly own_combinations: List<OwnCombination> = [],
+  pub readonly limits: List<Limit> = [],
 }
 
 pub data Mistake { line: Int?, message: Text }
 
 // The word that a line begins with.
-type Keyword = quantity | prefer | combination | scale | same | model
+type Keyword = quantity | prefer | combination | scale | same | model | limit
+
+// A line is read after those whose names it may use, so that lines can come in any order.
+table pass_of(keyword: Keyword) -> Int {
+  :quantity => 0
+  :limit    => 2
+  else      => 1
+}
 
 pub fn parse(text: Str) -> Experiment {
   var experiment = Experiment {}
   with_line_feeds = text.replace("\r\n", "\n").replace("\r", "\n")
-
-  // The quantities are read first, so that the other lines can come anywhere.
-  for is_first_pass in [true, false] {
+  for pass in 0..=pass_of(:limit) {
     for at, line in with_line_feeds.lines() {
       var input = scan.new(line, scan.Comments { line: "#" })
       if input.skip_to_token() is none { continue }
       {
         keyword = read_keyword(edit input)
-        if (keyword is :quantity) == is_first_pass {
-          experiment.read_line(keyword, edit input, at + 1)
-        }
+        if pass_of(keyword) == pass { experiment.read_line(keyword, edit input, at + 1) }
       } catch e {
         fail Mistake { line: at + 1, message: explained(e, line) }
       }
@@ -84,7 +89,7 @@ fn explained(mistake: scan.ParseError, line: Str) -> Text {
   "can't read `{stray}` (U+{Int(stray).hex(4).upper_ascii()}): {mistake.message}"
 }
 
-// Apart from letters, this is all that the file's forms use outside comments and units.
+// Apart from letters, this is all that the file's forms use outside comments, units, `<=` and `>=`.
 const usable = "0123456789_ \t\u{c}*/:^()[]=,.+-#"
 
 // Returns the first character, if the file's forms have no use for it.
@@ -117,11 +122,12 @@ pub fn Experiment.setup(self) -> Setup {
     names: @quantities.map(quantity => quantity.name),
     givens: @quantities.map(quantity => quantity.given),
     favorites: @favorites,
+    limits: @limits,
   }
 }
 
 pub fn Experiment.has_model(self) -> Bool {
-  @quantities.any(quantity => quantity.given is not none)
+  @quantities.any(quantity => quantity.given is not none) or not @limits.is_empty()
 }
 
 fn read_keyword(edit input: Scanner) -> Keyword {
@@ -132,9 +138,9 @@ fn read_keyword(edit input: Scanner) -> Keyword {
 }
 
 // A name that's cut short isn't looked up, or ρ₀ could be refused as a second ρ.
-fn read_name(edit input: Scanner) -> Text {
+fn read_name(edit input: Scanner, may_follow: Str = "") -> Text {
   name = formula.read_name(edit input)
-  if leading_stray(input.rest) is not none {
+  if leading_stray(input.rest) is some(next) and not may_follow.contains("{next}") {
     fail input.error("a name has only letters, digits and _")
   }
 
@@ -153,6 +159,7 @@ fn Experiment.read_line(edit self, keyword: Keyword, edit input: Scanner, line: 
       @give(at, read_number(edit input), input)
     }
     :model => @read_model_value(edit input)
+    :limit => @limits.push(@read_limit(edit input))
   }
 
   input.expect_end()
@@ -218,6 +225,11 @@ fn Experiment.check_is_new(self, name: Str, input: Scanner) {
 fn Experiment.read_model_value(edit self, edit input: Scanner) {
   at = @read_position(edit input)
   input.expect_token("=")
+  @give(at, @read_as_scale(at, edit input), input)
+}
+
+// Reads a value of the model's, and returns it over the real one.
+fn Experiment.read_as_scale(self, at: Int, edit input: Scanner) -> Scale {
   measured = read_measurement(edit input)
   Quantity { name, real: some(real), .. } = @quantities[at]
     else fail input.error("{@quantities[at].name} needs a real value to compare this with")
@@ -225,7 +237,47 @@ fn Experiment.read_model_value(edit self, edit input: Scanner) {
     fail input.error("units aren't converted, so {name} needs the same unit as its real value")
   }
 
-  @give(at, measured.value.divided_by(real.value), input)
+  measured.value.divided_by(real.value)
+}
+
+fn Experiment.read_limit(self, edit input: Scanner) -> Limit {
+  text = without_comment(input.rest)
+  name = read_name(edit input, may_follow: "<>")
+  if name == "scale" and input.eat_token("(") {
+    exponents = @exponents_of(read_name(edit input), input)
+    input.expect_token(")")
+    side = read_side(edit input)
+    return Limit { text, exponents, side, bound: read_number(edit input), real: Scale.one() }
+  }
+
+  at = @position_of(name) else fail input.error("no quantity is named {name}")
+  side = read_side(edit input)
+  bound = @read_as_scale(at, edit input)
+  real = @quantities[at].real else panic("the bound was compared with it")
+  Limit { text, exponents: unit_vector(@quantities.size, at), side, bound, real: real.value }
+}
+
+// A `#` in a unit doesn't begin a comment.
+fn without_comment(text: Str) -> Str {
+  code = text.cut('#').0
+  if code.has('[') and text.find(']') is some(end) { text[..end + 1].trim() } else { code.trim() }
+}
+
+fn Experiment.exponents_of(self, name: Str, input: Scanner) -> Vector {
+  if @position_of(name) is some(at) { return unit_vector(@quantities.size, at) }
+  own = @own_combinations.first_where(each => each.name == name)
+    else fail input.error("no quantity or combination of your own is named {name}")
+  own.exponents
+}
+
+fn read_side(edit input: Scanner) -> Side {
+  if input.eat_token("<") {
+    if input.eat("=") { return :at_most }
+  } else if input.eat_token(">") {
+    if input.eat("=") { return :at_least }
+  }
+
+  fail input.error("expected `<=` or `>=`")
 }
 
 fn Experiment.give(edit self, at: Int, scale: Scale, input: Scanner) {

@@ -1,3 +1,4 @@
+import ./helpers { scale_of }
 import ./vector { vector_of }
 
 // Returns what's wrong with a line that follows two good ones.
@@ -73,6 +74,40 @@ test "a model's value needs a real one in the same unit" {
   expect mistake_in("quantity x L = 3 [m").starts_with("expected")
 }
 
+test "a limit bounds a scale, whichever form it has and wherever it stands" {
+  (line, exponents, side, bound) = each(
+    ("limit x <= 6 [m]", [1, 0], Side.at_most, "2"),
+    ("limit x>=1", [1, 0], Side.at_least, "1/3"),
+    ("limit scale(x) >= 1:4", [1, 0], Side.at_least, "1/4"),
+    ("limit scale(A) <= 2^(1/2)", [2, -2], Side.at_most, "2^(1/2)"),
+    ("limit scale <= 10", [0, 1], Side.at_most, "2"),
+    ("limit scale(scale) <= 10", [0, 1], Side.at_most, "10"),
+  )
+  names = "quantity x L = 3 [m]\nquantity scale L = 5\ncombination A = (x / scale)^2"
+  [limit] = parse("{line}\n{names}").limits else panic("there is one limit")
+  expect (limit.exponents, limit.side) == (vector_of(exponents), side)
+  expect limit.bound.equals(scale_of(bound))
+}
+
+test "mistakes in a limit are explained" {
+  (line, message) = each(
+    ("limit", "expected a name"),
+    ("limit 2 <= x", "expected a name"),
+    ("limit x = 2", "expected `<=` or `>=`"),
+    ("limit x < 2", "expected `<=` or `>=`"),
+    ("limit x > = 2", "expected `<=` or `>=`"),
+    ("limit x ≤ 2", "can't read `≤` (U+2264): expected `<=` or `>=`"),
+    ("limit x <= 1 <= 2", "can't read `<` (U+003C): expected the end"),
+    ("limit x >= 0", "a number has to be above zero"),
+    ("limit x <= 2 [cm]", "units aren't converted, so x needs the same unit as its real value"),
+    ("limit speed <= 2", "speed needs a real value to compare this with"),
+    ("limit A <= 2", "no quantity is named A"),
+    ("limit scale(Pi1) <= 2", "no quantity or combination of your own is named Pi1"),
+    ("limit scale(x) <= 2 [m]", "expected the end"),
+  )
+  expect mistake_in("quantity x L = 3 [m]\ncombination A = x / length\n{line}") == message
+}
+
 table Ending | text: Str {
   unix       | "\n"
   windows    | "\r\n"
@@ -91,11 +126,20 @@ test "every line is read and counted, however it ends" (drawn: List<(Ending, Boo
 }
 
 // Every place where a number can stand, with the text before and after it.
-table Place | before: Str                    | after: Str {
-  scale     | "scale length = "              | ""
-  real      | "quantity x L = "              | " [m]"
-  model     | "quantity x L = 3\nmodel x = " | ""
-  nested    | "scale length = 1:(7 * ("      | ")^2)"
+table Place | before: Str                     | after: Str {
+  scale     | "scale length = "               | ""
+  real      | "quantity x L = "               | " [m]"
+  model     | "quantity x L = 3\nmodel x = "  | ""
+  limit     | "quantity x L = 3\nlimit x <= " | ""
+  of_scale  | "limit scale(length) >= "       | ""
+  nested    | "scale length = 1:(7 * ("       | ")^2)"
+}
+
+// Leaves out how each limit was typed.
+fn meaning_of(text: Str) -> Experiment {
+  var experiment = parse(text)
+  for edit limit in experiment.limits { limit.text = "" }
+  experiment
 }
 
 test "a power that is divided is read as it looks, or refused if it looks like a root" {
@@ -108,7 +152,7 @@ test "a power that is divided is read as it looks, or refused if it looks like a
     expect mistake_in(line).contains("parentheses")
   } else {
     meant = "{place.before}({base}^{exponent}){division}{place.after}"
-    expect parse("quantity length L\n{line}") == parse("quantity length L\n{meant}")
+    expect meaning_of("quantity length L\n{line}") == meaning_of("quantity length L\n{meant}")
   }
 }
 
@@ -131,6 +175,8 @@ const good_lines: List<Text> = [
   "scale length = 1:20^(+2)",
   "same speed length",
   "model x = 0.5",
+  "limit x <= 0.5",
+  "limit scale(speed) >= 1/2",
 ]
 
 test "wherever a stray character is put, the line is refused and the message shows it" {

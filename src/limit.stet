@@ -4,9 +4,9 @@ import ./scale { Scale, product }
 import ./vector { Vector }
 
 // `sign` is the side of its bound that a value mustn't be on.
-pub table Side | symbol: Str | sign: Int {
-  at_most      | "<="        | 1
-  at_least     | ">="        | -1
+pub table Side | sign: Int {
+  at_most      | 1
+  at_least     | -1
 }
 
 pub data Limit {

@@ -423,6 +423,116 @@ test "a scale that depends on a free setting isn't 1, and an angle is no choice"
     """))
 }
 
+const tunnel = """
+  quantity lift M L T^-2 = 24000 [N]
+  quantity speed L / T = 70 [m/s]
+  quantity chord L = 1.6 [m]
+  quantity density M L^-3
+  quantity viscosity M / (L T)
+  prefer speed chord density
+  combination Re = density speed chord / viscosity
+  same viscosity
+
+  """
+
+const tunnel_with_sound = """
+  {tunnel}quantity sound L / T
+  combination Ma = speed / sound
+  scale chord = 1/4
+  same density sound
+
+  """
+
+test "a drop that ends a conflict may be out of reach" with scenarios {
+  expected = """
+    Unitless combinations:
+      Re = speed * chord * density / viscosity
+      Ma = speed / sound
+      Pi1 = lift / (speed^2 * chord^2 * density)
+
+    Not similar: the required combinations can't all match.
+      Re and Ma can't match together:
+        Re / Ma = chord * density * sound / viscosity
+        This has to scale by 1, but what is given scales it by 1/4 ~ 0.25.
+
+    Dropping Re would allow:
+      Quantity   Setting  Scale (model/real)  Real   Model  Unit
+      lift       solved   1/16 ~ 0.0625       24000  1500   N
+      speed      solved   1                   70     70     m/s
+      chord      given    1/4 ~ 0.25          1.6    0.4    m
+      density    given    1
+      viscosity  given    1
+      sound      given    1
+      Re is dropped, and scales by 1/4 ~ 0.25.
+
+    Dropping Ma is out of reach:
+      These can't all hold:
+        Re matches
+        speed <= 90 [m/s], which would have to be 280
+    """
+  expect_run("-", tunnel_with_sound + "limit speed <= 90 [m/s]", printed(expected, exit_code: 1))
+}
+
+test "the advice on what else has to go leaves the limits aside" with scenarios {
+  lines = """
+    quantity gravity L T^-2
+    combination Fr = speed^2 / (gravity chord)
+    same gravity
+    limit speed <= 90 [m/s]
+    """
+  expected = """
+    Unitless combinations:
+      Re = speed * chord * density / viscosity
+      Ma = speed / sound
+      Fr = speed^2 / (chord * gravity)
+      Pi1 = lift / (speed^2 * chord^2 * density)
+
+    Not similar: the required combinations can't all match.
+      Re and Ma can't match together:
+        Re / Ma = chord * density * sound / viscosity
+        This has to scale by 1, but what is given scales it by 1/4 ~ 0.25.
+      Re and Fr can't match together:
+        Re^2 / Fr = chord^3 * density^2 * gravity / viscosity^2
+        This has to scale by 1, but what is given scales it by 1/64 ~ 0.015625.
+
+    Dropping Re isn't enough:
+      Ma and Fr can't match together.
+      It would be if Fr went too, limits aside.
+
+    Dropping Ma isn't enough:
+      Re and Fr can't match together.
+      It would be if Fr went too, limits aside.
+
+    Dropping Fr isn't enough:
+      Re and Ma can't match together.
+      It would be if Ma went too, limits aside.
+    """
+  expect_run("-", tunnel_with_sound + lines, printed(expected, exit_code: 1))
+}
+
+test "limits alone get a verdict, and are shown as they were typed" with scenarios {
+  input = """
+    \tlimit   scale ( length )>=2/3  # [a note]
+    quantity length L = 3 [m #2]
+    limit length<=1 [ m #2 ]  # another
+    """
+  expected = """
+    No combination of these quantities is unitless.
+
+    Out of reach: no settings match within the limits.
+      These can't all hold:
+        scale ( length )>=2/3, which would have to be 0.333333
+        length<=1 [ m #2 ], which would have to be 2
+    """
+  expect_run("-", input, printed(expected, exit_code: 1))
+}
+
+test "a limit on a model's value needs a real one" with scenarios {
+  lines = "limit speed <= 90 [m/s]\nlimit density <= 4\n"
+  message = "line 10: density needs a real value to compare this with"
+  expect_run("-", tunnel + lines, refused(message))
+}
+
 test "a root without parentheses is refused" with scenarios {
   input = """
     quantity speed L / T
@@ -483,6 +593,8 @@ test "damaged input is answered or refused, with no crash or hang" (position: u1
     {wing}
     combination Re = speed length / (viscosity)
     model force = 2^0.5 * 1:3 [N]
+    limit force >= 0.1 [N]
+    limit scale(Re) <= 3^(1/2)
     """
   var input = copy text.bytes
   at = Int(position) % input.size

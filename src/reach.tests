@@ -6,7 +6,7 @@ import ./vector { vector_of }
 
 fn limit_of(exponents: [Int], side: Side, bound: Str) -> Limit {
   Limit {
-    text: "{exponents} {side.symbol} {bound}",
+    text: "{exponents} {side.name} {bound}",
     exponents: vector_of(exponents),
     side,
     bound: scale_of(bound),

@@ -7,6 +7,7 @@ import ./experiment { Experiment, Quantity }
 import ./formula { Factor }
 import ./model { Model }
 import ./ratio { Ratio }
+import ./reach { Shortfall }
 import ./scale { Scale }
 import ./study { Alternative, Combination, Trial }
 
@@ -35,6 +36,8 @@ pub fn trial_section(experiment: Experiment, trial: Trial) -> Text {
       explanations = conflicts.map(conflict => explanation(experiment, trial, conflict))
       "Not similar: the required combinations can't all match.\n{indented(explanations.join(""))}"
     }
+    :out_of_reach(shortfall) =>
+      "Out of reach: no settings match within the limits.\n{indented(cant_hold(trial, shortfall))}"
   }
 }
 
@@ -47,8 +50,11 @@ pub fn alternative_section(experiment: Experiment, alternative: Alternative) -> 
     :not_similar(conflicts) => {
       var text = "Dropping {alternative.name} isn't enough:\n"
       for conflict in conflicts { text += "  {summary(trial, conflict)}.\n" }
-      text + "  It would be if {listed(trial.enough_to_drop())} went too.\n"
+      proviso = if experiment.limits.is_empty() { "" } else { ", limits aside" }
+      text + "  It would be if {listed(trial.enough_to_drop())} went too{proviso}.\n"
     }
+    :out_of_reach(shortfall) =>
+      "Dropping {alternative.name} is out of reach:\n{indented(cant_hold(trial, shortfall))}"
   }
 }
 
@@ -118,6 +124,22 @@ fn summary(trial: Trial, conflict: Conflict) -> Text {
   } else {
     "{listed(members)} can't match together"
   }
+}
+
+fn cant_hold(trial: Trial, shortfall: Shortfall) -> Text {
+  var text = "These can't all hold:\n"
+  for at in shortfall.combinations { text += "  {trial.required[at].name} matches\n" }
+  for missed in shortfall.limits {
+    needed = missed.needed.times(missed.limit.real)
+    bound = match missed.limit.side {
+      :at_most => display.rounded_up(needed)
+      :at_least => display.rounded_down(needed)
+    }
+
+    text += "  {missed.limit.text}, which would have to be {bound}\n"
+  }
+
+  text
 }
 
 fn names_of(combinations: [Combination]) -> List<Text> { combinations.map(each => each.name) }

@@ -6,6 +6,7 @@ import ./experiment {
 }
 import ./gauge { Gauge }
 import ./model { Model, Setup, keeps_givens }
+import ./reach { Shortfall }
 import ./scale { Scale, fits_all, multiply_to_one, readings }
 import ./vector {
   Numbers, Vector, are_independent, can_be_built, canceling_is_mutual, cancels, cancels_all,
@@ -22,8 +23,8 @@ pub data Combination {
 
 pub spec fn vectors_of(all: [Combination]) -> List<Vector> { all.map(each => each.exponents) }
 
-// A conflict's members are positions in its trial's `required`.
-pub type Outcome = similar(Model) | not_similar(List<Conflict>)
+// The combinations in a conflict or a shortfall are positions in its trial's `required`.
+pub type Outcome = similar(Model) | not_similar(List<Conflict>) | out_of_reach(Shortfall)
 
 pub data Trial { required: List<Combination>, dropped: List<Combination>, outcome: Outcome }
 
@@ -166,13 +167,14 @@ pub spec fn is_sound(
     and trial.dropped == all.filter(each => dropped_names.has(each.name))
     and match trial.outcome {
       :similar(solved) => is_similar(solved.scales, givens, all, dropped_names)
+      :out_of_reach(_) => true
       :not_similar(found) => not found.is_empty()
         and every conflict in found { is_real(conflict, givens, vectors_of(trial.required)) }
         and every scales: List<Scale> { not is_similar(scales, givens, all, dropped_names) }
     }
 }
 
-// Tries to match every combination whose name isn't in `dropped_names`.
+// Tries to match every combination whose name isn't in `dropped_names`, within the limits.
 pub fn run_trial(setup: Setup, all: [Combination], dropped_names: [Text]) -> Trial {
   claim is_sound(result, setup.givens, all, dropped_names)
 
@@ -180,6 +182,12 @@ pub fn run_trial(setup: Setup, all: [Combination], dropped_names: [Text]) -> Tri
   dropped = all.filter(each => dropped_names.has(each.name))
   vectors = required.map(each => each.exponents)
   if model.solve(setup, vectors) is some(solved) {
+    if not setup.limits.is_empty() {
+      _ = reach.within_limits(setup, solved) catch shortfall {
+        return Trial { required, dropped, outcome: :out_of_reach(shortfall) }
+      }
+    }
+
     return Trial { required, dropped, outcome: :similar(solved) }
   }
 
@@ -208,17 +216,21 @@ pub fn Trial.to_warn_about(self, solved: Model) -> List<Combination> {
 // What would happen if one more combination were dropped.
 pub data Alternative { name: Text, trial: Trial }
 
-// Returns an alternative for each combination that is in one of the trial's conflicts. Dropping any
-// other would leave all of those conflicts as they are.
+// Returns an alternative for each combination that is in one of the trial's conflicts, or in its
+// shortfall. Dropping any other would leave all of those as they are.
 pub fn alternatives(setup: Setup, all: [Combination], trial: Trial) -> List<Alternative> {
   claim every each in result {
     is_sound(each.trial, setup.givens, all, trial.dropped.map(gone => gone.name) + [each.name])
   }
 
-  :not_similar(found) = trial.outcome else return []
+  in_the_way = match trial.outcome {
+    :similar(_) => return []
+    :not_similar(found) => found.flat_map(conflict => conflict.members())
+    :out_of_reach(shortfall) => shortfall.combinations
+  }
+
   already_dropped = trial.dropped.map(each => each.name)
-  in_conflict = found.flat_map(conflict => conflict.members())
-  Set.of(in_conflict).keys().sorted().map(at => {
+  Set.of(in_the_way).keys().sorted().map(at => {
     name = trial.required[at].name
     Alternative { name, trial: run_trial(setup, all, copy already_dropped + [name]) }
   })
