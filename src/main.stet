@@ -66,7 +66,7 @@ fn answer_for(described: Experiment, dropped_names: [Text]) -> Answer {
     text += "\n" + report.alternative_section(described, alternative)
   }
 
-  Answer { text, exit_code: if trial.outcome is :similar(_) { 0 } else { exit_not_similar } }
+  Answer { text, exit_code: if trial.outcome is :similar(_, _) { 0 } else { exit_not_similar } }
 }
 
 fn complain(exit_code: u8, message: Str) -> u8 {

@@ -19,6 +19,16 @@ pub data Shortfall {
 // The rest of the set would hold with this limit if its bound were `needed`, and with none nearer.
 pub data Missed { limit: Limit, needed: Scale }
 
+// How far a scale can go within the limits. An end is none if there's no bound on that side.
+pub data Range { least: Scale?, most: Scale? }
+
+// A scale has no range if it doesn't depend on a free setting, or is bounded on neither side.
+pub fn range_of(scale: Scale, edit region: Region) -> Range? {
+  if not scale.has_unknowns() { return none }
+  (least, most) = (region.least(scale), region.most(scale))
+  if least is none and most is none { none } else { Range { least, most } }
+}
+
 // Returns the free settings that keep every limit, or fails with a Shortfall if there are none.
 pub fn within_limits(setup: Setup, model: Model) -> Region {
   region = Region.of(

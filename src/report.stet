@@ -3,13 +3,13 @@ import big { Integer }
 import unicode
 import ./conflicts { Conflict }
 import ./display
-import ./experiment { Experiment, Quantity }
+import ./experiment { Experiment, Measurement, Quantity }
 import ./formula { Factor }
 import ./model { Model }
 import ./ratio { Ratio }
-import ./reach { Shortfall }
+import ./reach { Range, Shortfall }
 import ./scale { Scale }
-import ./study { Alternative, Combination, Trial }
+import ./study { Alternative, Combination, Ranges, Trial }
 
 pub fn combinations_section(experiment: Experiment, all: [Combination]) -> Text {
   if all.is_empty() { return "No combination of these quantities is unitless.\n" }
@@ -31,7 +31,8 @@ pub fn combinations_section(experiment: Experiment, all: [Combination]) -> Text 
 
 pub fn trial_section(experiment: Experiment, trial: Trial) -> Text {
   match trial.outcome {
-    :similar(model) => "{verdict(trial)}\n{indented(settings(experiment, trial, model))}"
+    :similar(model, ranges) =>
+      "{verdict(trial)}\n{indented(settings(experiment, trial, model, ranges))}"
     :not_similar(conflicts) => {
       explanations = conflicts.map(conflict => explanation(experiment, trial, conflict))
       "Not similar: the required combinations can't all match.\n{indented(explanations.join(""))}"
@@ -44,8 +45,9 @@ pub fn trial_section(experiment: Experiment, trial: Trial) -> Text {
 pub fn alternative_section(experiment: Experiment, alternative: Alternative) -> Text {
   trial = alternative.trial
   match trial.outcome {
-    :similar(model) => {
-      "Dropping {alternative.name} would allow:\n{indented(settings(experiment, trial, model))}"
+    :similar(model, ranges) => {
+      allowed = settings(experiment, trial, model, ranges)
+      "Dropping {alternative.name} would allow:\n{indented(allowed)}"
     }
     :not_similar(conflicts) => {
       var text = "Dropping {alternative.name} isn't enough:\n"
@@ -69,7 +71,7 @@ fn verdict(trial: Trial) -> Text {
   }
 }
 
-fn settings(experiment: Experiment, trial: Trial, model: Model) -> Text {
+fn settings(experiment: Experiment, trial: Trial, model: Model, ranges: Ranges) -> Text {
   var heading: List<Text> = ["Quantity", "Setting", "Scale (model/real)"]
   if experiment.quantities.any(quantity => quantity.real is not none) {
     heading += ["Real", "Model", "Unit"]
@@ -77,7 +79,8 @@ fn settings(experiment: Experiment, trial: Trial, model: Model) -> Text {
 
   var rows: List<List<Text>> = [heading]
   for at, quantity in experiment.quantities {
-    rows.push(settings_row(quantity, model.scales[at], is_free: model.free.has(at)))
+    is_limited = ranges.quantities[at] is not none
+    rows.push(settings_row(quantity, model.scales[at], is_free: model.free.has(at), is_limited))
   }
 
   var text = unicode.format_table(rows, [])
@@ -95,15 +98,55 @@ fn settings(experiment: Experiment, trial: Trial, model: Model) -> Text {
       """
   }
 
-  text
+  text + ranges_text(experiment, trial, ranges)
 }
 
-fn settings_row(quantity: Quantity, factor: Scale, is_free: Bool) -> List<Text> {
+fn settings_row(quantity: Quantity, factor: Scale, is_free: Bool, is_limited: Bool) -> List<Text> {
+  freedom = if is_limited { "limited" } else { "any" }
   source = if is_free { "free" } else if quantity.given is none { "solved" } else { "given" }
-  row: List<Text> = [quantity.name, source, if is_free { "any" } else { display.both(factor) }]
+  row: List<Text> = [quantity.name, source, if is_free { freedom } else { display.both(factor) }]
   real = quantity.real else return row
-  in_model = if is_free { "any" } else { display.brief(real.value.times(factor)) }
+  in_model = if is_free { freedom } else { display.brief(real.value.times(factor)) }
   row + [display.brief(real.value), in_model, real.unit]
+}
+
+fn ranges_text(experiment: Experiment, trial: Trial, ranges: Ranges) -> Text {
+  var lines = ""
+  for at, quantity in experiment.quantities {
+    range = ranges.quantities[at] else continue
+    lines += range_line(quantity.name, quantity.real, range)
+  }
+
+  for at, combination in trial.dropped {
+    range = ranges.dropped[at] else continue
+    lines += range_line(combination.name, none, range)
+  }
+
+  if lines.is_empty() { "" } else { "Within the limits, each taken alone:\n{indented(lines)}" }
+}
+
+// Shows the model's value if there's a real one, and otherwise the scale.
+fn range_line(name: Str, real: Measurement?, range: Range) -> Text {
+  measured = real else return "{between("scale({name})", range)}\n"
+  values = Range {
+    least: range.least.map(least => least.times(measured.value)),
+    most: range.most.map(most => most.times(measured.value)),
+  }
+
+  unit = if measured.unit.is_empty() { "" } else { " [{measured.unit}]" }
+  "{between(name, values)}{unit}\n"
+}
+
+fn between(subject: Str, range: Range) -> Text {
+  match (range.least, range.most) {
+    (some(least), some(most)) => {
+      (low, high) = display.rounded_inward(least, most)
+      "{low} <= {subject} <= {high}"
+    }
+    (some(least), none) => "{subject} >= {display.rounded_up(least)}"
+    (none, some(most)) => "{subject} <= {display.rounded_down(most)}"
+    (none, none) => panic("a range has an end")
+  }
 }
 
 fn explanation(experiment: Experiment, trial: Trial, conflict: Conflict) -> Text {

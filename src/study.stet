@@ -6,7 +6,7 @@ import ./experiment {
 }
 import ./gauge { Gauge }
 import ./model { Model, Setup, keeps_givens }
-import ./reach { Shortfall }
+import ./reach { Range, Shortfall }
 import ./scale { Scale, fits_all, multiply_to_one, readings }
 import ./vector {
   Numbers, Vector, are_independent, can_be_built, canceling_is_mutual, cancels, cancels_all,
@@ -23,8 +23,11 @@ pub data Combination {
 
 pub spec fn vectors_of(all: [Combination]) -> List<Vector> { all.map(each => each.exponents) }
 
+// There's an item for each quantity, and one for each combination that's dropped.
+pub data Ranges { quantities: List<Range?>, dropped: List<Range?> }
+
 // The combinations in a conflict or a shortfall are positions in its trial's `required`.
-pub type Outcome = similar(Model) | not_similar(List<Conflict>) | out_of_reach(Shortfall)
+pub type Outcome = similar(Model, Ranges) | not_similar(List<Conflict>) | out_of_reach(Shortfall)
 
 pub data Trial { required: List<Combination>, dropped: List<Combination>, outcome: Outcome }
 
@@ -166,7 +169,7 @@ pub spec fn is_sound(
   trial.required == all.filter(each => not dropped_names.has(each.name))
     and trial.dropped == all.filter(each => dropped_names.has(each.name))
     and match trial.outcome {
-      :similar(solved) => is_similar(solved.scales, givens, all, dropped_names)
+      :similar(solved, _) => is_similar(solved.scales, givens, all, dropped_names)
       :out_of_reach(_) => true
       :not_similar(found) => not found.is_empty()
         and every conflict in found { is_real(conflict, givens, vectors_of(trial.required)) }
@@ -182,13 +185,7 @@ pub fn run_trial(setup: Setup, all: [Combination], dropped_names: [Text]) -> Tri
   dropped = all.filter(each => dropped_names.has(each.name))
   vectors = required.map(each => each.exponents)
   if model.solve(setup, vectors) is some(solved) {
-    if not setup.limits.is_empty() {
-      _ = reach.within_limits(setup, solved) catch shortfall {
-        return Trial { required, dropped, outcome: :out_of_reach(shortfall) }
-      }
-    }
-
-    return Trial { required, dropped, outcome: :similar(solved) }
+    return Trial { required, dropped, outcome: apply_limits(setup, solved, dropped) }
   }
 
   found = conflicts.find(setup.givens, vectors)
@@ -198,6 +195,23 @@ pub fn run_trial(setup: Setup, all: [Combination], dropped_names: [Text]) -> Tri
   }
 
   Trial { required, dropped, outcome: :not_similar(found) }
+}
+
+fn apply_limits(setup: Setup, solved: Model, dropped: [Combination]) -> Outcome {
+  if setup.limits.is_empty() {
+    no_ranges = Ranges { quantities: solved.scales.map(_ => none), dropped: dropped.map(_ => none) }
+    return :similar(solved, no_ranges)
+  }
+
+  var region = reach.within_limits(setup, solved) catch shortfall {
+    return :out_of_reach(shortfall)
+  }
+
+  distortions = dropped.map(each => scale.product(solved.scales, each.exponents))
+  :similar(solved, Ranges {
+    quantities: solved.scales.map(each => reach.range_of(each, edit region)),
+    dropped: distortions.map(each => reach.range_of(each, edit region)),
+  })
 }
 
 // Returns the required combinations that the program chose, if another choice could give other
@@ -224,7 +238,7 @@ pub fn alternatives(setup: Setup, all: [Combination], trial: Trial) -> List<Alte
   }
 
   in_the_way = match trial.outcome {
-    :similar(_) => return []
+    :similar(_, _) => return []
     :not_similar(found) => found.flat_map(conflict => conflict.members())
     :out_of_reach(shortfall) => shortfall.combinations
   }
