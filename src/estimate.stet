@@ -1,5 +1,4 @@
 // Works out roughly how large a scale is, in floats.
-import big { Integer }
 import ./order
 import ./scale { Scale }
 
@@ -22,21 +21,8 @@ pub fn Estimate.of(scale: Scale) -> Estimate? {
   Estimate { logarithm, magnitude }
 }
 
-// Estimates a product from the estimates of its parts, each raised to its exponent.
-pub fn Estimate.of_product(parts: [Estimate?], exponents: [Integer]) -> Estimate? {
-  var logarithm = 0.0, magnitude = 0.0
-  for at, exponent in exponents {
-    if exponent.is_zero() { continue }
-    (part, times) = (try parts[at], try exponent.to_float())
-    logarithm += times * part.logarithm
-    magnitude += times.abs() * part.magnitude
-  }
-
-  Estimate { logarithm, magnitude }
-}
-
 // Returns -1 or 1 if the scale is so far below or above 1 that no error of floats could explain it.
-pub fn Estimate.against_one(self) -> Int? {
+fn Estimate.against_one(self) -> Int? {
   margin = 1e-9 * (1.0 + @magnitude)
   if @logarithm > margin { 1 } else if @logarithm < -margin { -1 } else { none }
 }

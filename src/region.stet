@@ -5,7 +5,7 @@
 // only their whole weights are worked with. Every choice goes to the earliest slack, which is
 // Bland's rule, and so the steps never go in a circle.
 import big { Integer }
-import ./estimate { Estimate }
+import ./logarithm { Logarithm, sign_of_sum }
 import ./order
 import ./ratio { Ratio, in_common_unit }
 import ./scale { Scale, product }
@@ -22,8 +22,8 @@ data Row { weights: Vector, solves_for: Int }
 // A row's weight is above zero for what it solves for, and zero for what the others do.
 pub type Region {
   unknowns: List<Text>,
-  rooms: List<Scale>,          // each slack when every unknown is 1
-  estimates: List<Estimate?>,  // one for each room
+  rooms: List<Scale>,           // each slack when every unknown is 1
+  logarithms: List<Logarithm>,  // one for each room
   rows: List<Row> = [],
 }
 
@@ -31,7 +31,7 @@ pub fn Region.of(scales: [Scale]) -> Region {
   rooms = scales.map(scale => Scale.one().divided_by(numbers_in(scale)))
   var region = Region {
     unknowns: Set.of(scales.flat_map(scale => unknowns_in(scale))).keys(),
-    estimates: rooms.map(room => Estimate.of(room)),
+    logarithms: rooms.map(room => Logarithm.of(room)),
     rooms,
   }
 
@@ -164,8 +164,7 @@ fn Region.first_to_run_out(self, column: Int) -> Int? {
 // Returns the exact sign of what a row with these weights adds up to.
 fn Region.sign_of_total(self, weights: [Integer]) -> Int {
   counts = weights[..@rooms.size]
-  Estimate.of_product(@estimates, counts)?.against_one()
-    else order.against_one(product(@rooms, counts))
+  sign_of_sum(@logarithms, counts) else order.against_one(product(@rooms, counts))
 }
 
 fn numbers_in(scale: Scale) -> Scale {
