@@ -10,14 +10,15 @@ import re
 import subprocess
 from collections import Counter
 from concurrent.futures import ProcessPoolExecutor
-from dataclasses import dataclass, field
-from decimal import Decimal, getcontext
+from dataclasses import dataclass, field, replace
+from decimal import ROUND_CEILING, ROUND_FLOOR, Context, Decimal, getcontext
 from fractions import Fraction
 from itertools import takewhile
 from math import lcm
 
 getcontext().prec = 60
 PRIMES = [2, 3, 5, 7]
+LOGARITHMS = {prime: Decimal(prime).log10() for prime in PRIMES}
 POWERS = [0, 0, 0, 1, 1, -1, -1, 2, -2, -3, Fraction(1, 2), Fraction(-2, 3)]
 
 # How a number is written in the file, and its value in a form that `read` accepts.
@@ -105,6 +106,19 @@ class Experiment:
     givens: dict = field(default_factory=dict)
     own: dict = field(default_factory=dict)
     favorites: list = field(default_factory=list)
+    limits: list = field(default_factory=list)
+
+
+@dataclass
+class Limit:
+    text: str
+    subject: Counter  # a product of quantities
+    sign: int  # 1 for <=, and -1 for >=
+    bound: Counter
+    real: Counter  # what the subject's scale is multiplied by, to be compared with the bound
+
+    def excess(self):
+        return multiply([(self.subject, self.sign), (self.real, self.sign), (self.bound, -self.sign)])
 
 
 def draw_number(rng):
@@ -127,7 +141,20 @@ def draw_given(rng, name, experiment, unit_scales):
     return f"scale {name} = {text}", number
 
 
-def draw_experiment(rng):
+def draw_limit(rng, experiment):
+    name = rng.choice([*experiment.units, *experiment.own])
+    subject = experiment.own.get(name, Counter({name: 1}))
+    symbol, sign = rng.choice([("<=", 1), (">=", -1)])
+    text, bound = draw_number(rng) if rng.random() < 0.7 else ("1", Counter())
+    if sign == 1 and rng.random() < 0.5:
+        text, bound = f"1/({text})", multiply([(bound, -1)])
+    if name in experiment.reals and rng.random() < 0.7:
+        unit = rng.choice(["", f" [{experiment.labels[name]}]"])
+        return Limit(f"{name} {symbol} {text}{unit}", subject, sign, bound, experiment.reals[name])
+    return Limit(f"scale({name}){symbol}{text}", subject, sign, bound, Counter())
+
+
+def draw_experiment(rng, has_limits):
     experiment = Experiment()
     names = [f"q{at}" for at in range(rng.randint(4, 9))]
     for name in names:
@@ -141,7 +168,7 @@ def draw_experiment(rng):
 
     # A change of units is always a similar model, however many of its scales are given.
     unit_scales = {each: draw_number(rng)[1] for each in "MLT"} if rng.random() < 0.2 else None
-    for name in rng.sample(names, rng.randint(1, len(names))):
+    for name in rng.sample(names, rng.randint(0, 4) if has_limits else rng.randint(1, len(names))):
         line, experiment.givens[name] = draw_given(rng, name, experiment, unit_scales)
         experiment.lines.append(line)
 
@@ -156,6 +183,16 @@ def draw_experiment(rng):
     experiment.favorites = rng.sample(names, rng.randint(0, 4))
     experiment.lines += [f"prefer {name}" for name in experiment.favorites]
     rng.shuffle(experiment.lines)
+
+    experiment.limits = [draw_limit(rng, experiment) for _ in range(rng.randint(1, 6))] if has_limits else []
+    if has_limits and rng.random() < 0.2:  # This leaves just one value.
+        first = experiment.limits[0]
+        text = first.text.translate(str.maketrans("<>", "><"))
+        experiment.limits.append(replace(first, text=text, sign=-first.sign))
+    at = 0
+    for limit in experiment.limits:
+        at = rng.randint(at, len(experiment.lines)) + 1
+        experiment.lines.insert(at - 1, f"limit {limit.text}{rng.choice(['', '  # a note'])}")
     return experiment
 
 
@@ -172,7 +209,7 @@ def check_rounded(text, scale):
 
 
 def logarithm_of(scale):
-    return sum(Decimal(p).log10() * scale[p].numerator / scale[p].denominator for p in PRIMES)
+    return sum(LOGARITHMS[p] * scale[p].numerator / scale[p].denominator for p in PRIMES)
 
 
 def read_shown(text):
@@ -182,6 +219,112 @@ def read_shown(text):
     if digits or not exact.isdigit():
         check_rounded(digits or exact, scale)
     return scale
+
+
+def about_target(required, limits, givens, target=None):
+    """Returns products of primes and `t` that are all at most 1 just when the target can scale by `t`.
+
+    The equations are substituted, and the other unknowns go by Fourier-Motzkin elimination.
+    """
+
+    def known(product):
+        return multiply((givens.get(name, {name: 1}), n) for name, n in product.items())
+
+    def unknown_in(products):
+        return next((name for each in products for name in each if name not in [*PRIMES, "t"]), None)
+
+    def cancel(name, product, other):
+        return multiply([(product, 1), (other, -Fraction(product[name]) / other[name])])
+
+    equations = [known(each) for each in required] + ([known({**target, "t": -1})] if target else [])
+    products = [known(limit.excess()) for limit in limits]
+    while equations:
+        equation = equations.pop()
+        if name := unknown_in([equation]):
+            equations = [cancel(name, each, equation) for each in equations]
+            products = [cancel(name, each, equation) for each in products]
+        else:
+            products += [equation, multiply([(equation, -1)])]
+    while name := unknown_in(products):
+        pairs = [cancel(name, a, b) for a in products if a[name] > 0 for b in products if b[name] < 0]
+        products = [each for each in products if not each[name]] + pairs
+    return products
+
+
+def can_hold(required, limits, givens):
+    return all(logarithm_of(each) <= 0 for each in about_target(required, limits, givens))
+
+
+def range_of(target, real, required, limits, givens):
+    """Returns the least and the most of the target's scale times `real`, with None for no bound."""
+    ends = {True: [], False: []}
+    for each in about_target(required, limits, givens, target):
+        if power := each.pop("t", 0):
+            ends[power > 0].append(multiply([(each, -1 / Fraction(power)), (real, 1)]))
+    return max(ends[False], key=logarithm_of, default=None), min(ends[True], key=logarithm_of, default=None)
+
+
+def to_six_digits(scale, rounding):
+    """Returns None if there's no scale, or it's too extreme to be rounded."""
+    if scale is not None and abs(logarithm_of(scale)) <= 300:
+        return Context(6, rounding).plus(Context(45).plus(Decimal(10) ** logarithm_of(scale)))
+
+
+def check_end(text, scale, digits):
+    if scale is None:
+        assert text is None
+    elif digits is None:
+        assert read(text) == scale
+    else:
+        assert text == f"{float(digits):.6g}"
+
+
+def check_ranges(lines, experiment, combinations, dropped, scales):
+    """Returns the names of those that have a range."""
+    subjects = {name: Counter({name: 1}) for name in scales}
+    subjects |= {name: each for name, each in combinations.items() if name in dropped}
+    required, lines, limited = without(combinations, dropped).values(), iter(lines), []
+    for name, subject in subjects.items():
+        real = experiment.reals.get(name, Counter())
+        least, most = range_of(subject, real, required, experiment.limits, experiment.givens)
+        if set(substitute(subject, scales)) <= set(PRIMES) or (least is None and most is None):
+            continue
+        limited.append(name)
+        label = re.escape(name if name in experiment.reals else f"scale({name})")
+        unit = re.escape(f" [{experiment.labels[name]}]" if experiment.labels.get(name) else "")
+        form = "(?P<low>.+) <= {} <= (?P<high>.+)"
+        form = "{} <= (?P<high>.+)" if least is None else "{} >= (?P<low>.+)" if most is None else form
+        shown = re.fullmatch(f"    {form.format(label)}{unit}", next(lines)).groupdict()
+        low, high = to_six_digits(least, ROUND_CEILING), to_six_digits(most, ROUND_FLOOR)
+        if low and high and low > high:
+            low = high = None
+        seen["one end" if len(shown) == 1 else "two ends" if low else "exact ends"] += 1
+        check_end(shown.get("low"), least, low)
+        check_end(shown.get("high"), most, high)
+    assert not list(lines)
+    return limited
+
+
+def check_out_of_reach(section, experiment, required):
+    """The set can't hold, and needs all of its members. Returns the combinations in it."""
+    heading, *lines = section.splitlines()[1:]
+    names = re.findall(r"^    (\w+) matches$", section, re.M)
+    assert heading == "  These can't all hold:" and names == [name for name in required if name in names]
+    missed = [re.fullmatch(r"    (.*), which would have to be (.*)", line).groups() for line in lines[len(names) :]]
+    in_order = iter(experiment.limits)
+    limits = [next(limit for limit in in_order if limit.text == text) for text, _ in missed]
+    members, givens = {name: required[name] for name in names}, experiment.givens
+    seen["a set with combinations" if names else "a set of limits alone"] += 1
+
+    assert not can_hold(members.values(), limits, givens)
+    assert all(can_hold(without(members, [name]).values(), limits, givens) for name in names)
+    for limit, (_, shown) in zip(limits, missed):
+        others = [each for each in limits if each is not limit]
+        assert can_hold(members.values(), others, givens)
+        least, most = range_of(limit.subject, limit.real, members.values(), others, givens)
+        needed, rounding = (least, ROUND_CEILING) if limit.sign == 1 else (most, ROUND_FLOOR)
+        check_end(shown, needed, to_six_digits(needed, rounding))
+    return names
 
 
 def read_table(section):
@@ -213,11 +356,12 @@ def expected_warning(experiment, required, is_distorted):
 
 
 def check_settings(section, experiment, combinations, dropped):
+    section, has_ranges, ranges = section.partition("  Within the limits, each taken alone:\n")
     rows, scales = read_table(section), {}
     assert rows.keys() == experiment.units.keys()
     for name, (kind, text, *values) in rows.items():
         seen[kind] += 1
-        assert (kind == "given") == (name in experiment.givens) and (kind == "free") == (text == "any")
+        assert (kind == "given") == (name in experiment.givens) and (kind == "free") == (text in ["any", "limited"])
         scales[name] = read(f"scale({name})") if kind == "free" else read_shown(text)
         if name not in experiment.reals:
             assert not any(values)
@@ -226,7 +370,7 @@ def check_settings(section, experiment, combinations, dropped):
         assert label == experiment.labels[name]
         check_rounded(real, experiment.reals[name])
         if kind == "free":
-            assert in_model == "any"
+            assert in_model == text
         else:
             check_rounded(in_model, multiply([(experiment.reals[name], 1), (scales[name], 1)]))
 
@@ -247,6 +391,10 @@ def check_settings(section, experiment, combinations, dropped):
     free = [name for name in unknowns if rows[name][0] == "free"]
     assert len(free) == len(unknowns) - tied
     assert {base for scale in scales.values() for base in scale} <= {*PRIMES, *(f"scale({name})" for name in free)}
+
+    limited = experiment.limits and check_ranges(ranges.splitlines(), experiment, combinations, dropped, scales)
+    assert bool(has_ranges) == bool(limited)
+    assert all(rows[name][1] == ("limited" if name in limited else "any") for name in free)
 
 
 def without(combinations, dropped):
@@ -301,42 +449,54 @@ def check_listing(listing, experiment):
 def check_trial(experiment, combinations, dropped, result):
     _, verdict, *alternatives = result.stdout.split("\n\n")
     required, givens = without(combinations, dropped), experiment.givens
-    if can_match(required.values(), givens):
+
+    def is_enough(names):
+        return can_match(without(required, names).values(), givens)
+
+    def is_in_reach(names):
+        return is_enough(names) and can_hold(without(required, names).values(), experiment.limits, givens)
+
+    if is_in_reach([]):
         heading = "No combination is required" if not required else "Similar apart from" if dropped else "Similar:"
         seen[heading] += 1
         assert result.returncode == 0 and verdict.startswith(heading) and not alternatives
         check_settings(verdict, experiment, combinations, dropped)
         return
 
-    seen["conflict after a drop" if dropped else "conflict"] += 1
-    assert result.returncode == 1 and verdict.startswith("Not similar")
-    conflicts = check_conflicts(verdict, required, givens)
-    products = re.findall(r"    (.*) = (.*)\n.* scales it by (.*)\.", verdict)
-    for names, (left, right, scale) in zip(conflicts, products, strict=True):
-        assert set(read(left)) == set(names) and substitute(read(left), required) == read(right)
-        assert substitute(read(right), givens) == read_shown(scale) != Counter()
+    assert result.returncode == 1
+    if is_enough([]):
+        assert verdict.startswith("Out of reach: no settings match within the limits.\n")
+        assert check_out_of_reach(verdict, experiment, required) == [each.split()[1] for each in alternatives]
+    else:
+        seen["conflict after a drop" if dropped else "conflict"] += 1
+        assert verdict.startswith("Not similar")
+        conflicts = check_conflicts(verdict, required, givens)
+        products = re.findall(r"    (.*) = (.*)\n.* scales it by (.*)\.", verdict)
+        for names, (left, right, scale) in zip(conflicts, products, strict=True):
+            assert set(read(left)) == set(names) and substitute(read(left), required) == read(right)
+            assert substitute(read(right), givens) == read_shown(scale) != Counter()
 
-    def is_enough(names):
-        return can_match(without(required, names).values(), givens)
-
-    allowed = []
+    allowed, proviso = [], ", limits aside" if experiment.limits else ""
     for section in alternatives:
         name, outcome = re.match(r"Dropping (\w+) (.*):", section).groups()
         seen[outcome] += 1
         if outcome == "would allow":
             allowed.append(name)
             check_settings(section, experiment, combinations, dropped + [name])
+        elif outcome == "is out of reach":
+            assert is_enough([name])
+            check_out_of_reach(section, experiment, without(required, [name]))
         else:
             check_conflicts(section, without(required, [name]), givens)
-            further = names_in(re.search(r"It would be if (.*) went too", section)[1])
+            further = names_in(re.search(rf"It would be if (.*) went too{proviso}\.$", section)[1])
             assert is_enough([name] + further)
             assert not any(is_enough({name, *further} - {kept}) for kept in further)
-    assert allowed == [name for name in required if is_enough([name])]
+    assert allowed == [name for name in required if is_in_reach([name])]
 
 
 def check(seed):
     rng = random.Random(seed)
-    experiment = draw_experiment(rng)
+    experiment = draw_experiment(rng, has_limits=seed >= 600)
     result = run(experiment, [])
     if message := refusal(experiment):
         seen[message.split(maxsplit=3)[3]] += 1
@@ -368,7 +528,7 @@ def kinds_checked(seed):
 
 if __name__ == "__main__":
     with ProcessPoolExecutor(4) as pool:
-        total = sum(pool.map(kinds_checked, range(600)), Counter())
+        total = sum(pool.map(kinds_checked, range(1200)), Counter())
 
-    # Every kind of line, setting, verdict, warning and refusal came up often enough to have been tested.
-    assert len(total) == 21 and min(total.values()) > 20, total
+    # Every kind of line, setting, verdict, range, warning and refusal came up often enough to have been tested.
+    assert len(total) == 28 and min(total.values()) > 20, total
