@@ -1,12 +1,18 @@
 // Decides which of two scales is larger, however close they are.
-import big { Integer }
-import ./formula { Factor }
-import ./ratio { gcd }
+import big { Integer, exponents_add, power, power_of_two_is_monotonic }
+import ./formula { Factor, Positive }
+import ./quotient { above_bar, any_power_will_do, is_on_side }
+import ./ratio { gcd, times_is }
 import ./scale { Scale }
 import ./vector { divide_exactly }
 
+part proofs/order
+
 // Returns -1, 0 or 1, as the scale is below, at or above 1. It can't have unknowns.
 pub fn against_one(scale: Scale) -> Int {
+  claim is_on_side(scale.factors, result)
+  claim -1 <= result <= 1 and (result == 0) == scale.factors.is_empty()
+
   if scale.is_one() { return 0 }
 
   // This power of the scale is a fraction, which may be far too long to multiply out. But its two
@@ -17,7 +23,10 @@ pub fn against_one(scale: Scale) -> Int {
     for order in [-1, 1] {
       smaller = rounded_side(scale.factors, whole.mul_int(-order), Rounding { bits, is_up: true })
       larger = rounded_side(scale.factors, whole.mul_int(order), Rounding { bits, is_up: false })
-      if smaller.is_below(larger) { return order }
+      if smaller.is_below(larger) {
+        proof any_power_will_do(scale.factors, whole.value())
+        return order
+      }
     }
 
     bits *= 2
@@ -25,6 +34,8 @@ pub fn against_one(scale: Scale) -> Int {
 }
 
 fn common_denominator(factors: [Factor]) -> Integer {
+  claim result.value() > 0
+
   var common = Integer.from_int(1)
   for factor in factors {
     denominator = factor.exponent.denominator
@@ -35,20 +46,32 @@ fn common_denominator(factors: [Factor]) -> Integer {
 }
 
 // A whole number, as its leading bits and how many zeros follow them.
-data Rounded { leading: Integer, zeros: Integer }
+data Rounded { leading: Integer, zeros: Integer } where not leading.negative and not zeros.negative
 
 fn Rounded.exactly(number: Integer) -> Rounded {
   Rounded { leading: number, zeros: Integer.from_int(0) }
 }
 
 fn Rounded.is_below(self, other: Rounded) -> Bool {
+  claim if result { @value() < other.value() }
+
   // A shift that's longer than both numbers has the same effect as any longer one.
   enough = max(@leading.magnitude.bit_length(), other.leading.magnitude.bit_length())
   gap = @zeros.sub(other.zeros)
   shift = if gap.abs().to_int() is some(count) and count < enough { count } else { enough }
   if gap.negative {
+    proof {
+      shared_zeros_cancel(other, self, -gap.value())
+      power_of_two_is_monotonic(shift, -gap.value())
+    }
+
     @leading.compare(other.leading.shl(shift)) < 0
   } else {
+    proof {
+      shared_zeros_cancel(self, other, gap.value())
+      power_of_two_is_monotonic(other.leading.magnitude.bit_length(), enough)
+    }
+
     @leading.shl(shift).compare(other.leading) < 0
   }
 }
@@ -56,23 +79,46 @@ fn Rounded.is_below(self, other: Rounded) -> Bool {
 data Rounding { bits: Size, is_up: Bool }
 
 fn Rounding.multiply(self, a: Rounded, b: Rounded) -> Rounded {
+  claim @gives(result, a.value() * b.value())
+
   full = a.leading.mul(b.leading)
   extra = max(full.magnitude.bit_length() - @bits, 0)
   kept = full.shr(extra)
-  Rounded {
+  total = Rounded {
     leading: if @is_up and extra > 0 { kept.add_int(1) } else { kept },
     zeros: a.zeros.add(b.zeros).add_int(extra),
   }
+
+  proof cutting_keeps_side(self, a, b, total, extra)
+  total
 }
 
 // Raises the number by repeated squaring. A count below zero is taken as zero.
-fn Rounding.raise(self, number: Integer, count: Integer) -> Rounded {
+fn Rounding.raise(self, number: Positive, count: Integer) -> Rounded {
+  claim @gives(result, power(number.value(), count.value()))
+
   var total = Rounded.exactly(Integer.from_int(1)), square = Rounded.exactly(number)
   var left = copy count
+  spec var exact_total = 1
+  spec var exact_square = number.value()
   while left.sign() > 0 {
+    invariant @gives(total, exact_total) and @gives(square, exact_square)
+    invariant exact_total * power(exact_square, left.value())
+      == power(number.value(), count.value())
+
     half = left.shr(1)
-    if half.add(half).compare(left) != 0 { total = @multiply(total, square) }
+    if half.add(half).compare(left) != 0 {
+      spec before = total
+      total = @multiply(total, square)
+      proof errors_agree(self, before, exact_total, square, exact_square, total)
+      spec exact_total *= exact_square
+    }
+
+    proof power_of_square(exact_square, half.value())
+    spec root = square
     square = @multiply(square, square)
+    proof errors_agree(self, root, exact_square, root, exact_square, square)
+    spec exact_square *= exact_square
     left = half
   }
 
@@ -81,11 +127,26 @@ fn Rounding.raise(self, number: Integer, count: Integer) -> Rounded {
 
 // Returns what's above the fraction bar once the factors are raised to `whole`.
 fn rounded_side(factors: [Factor], whole: Integer, rounding: Rounding) -> Rounded {
+  claim rounding.gives(result, above_bar(factors, whole.value()))
+  claim every factor in factors { factor.exponent.is_whole_times(whole.value()) }
+
   var total = Rounded.exactly(Integer.from_int(1))
-  for factor in factors {
+  for at, factor in factors {
+    invariant rounding.gives(total, above_bar(factors[..at], whole.value()))
+    invariant every done in factors[..at] { done.exponent.is_whole_times(whole.value()) }
+
     :number(number) = factor.base else panic("only numbers are compared")
     count = divide_exactly(factor.exponent.numerator.mul(whole), factor.exponent.denominator)
-    total = rounding.multiply(total, rounding.raise(number, count))
+    proof times_is(factor.exponent, whole.value(), count.value())
+    raised = rounding.raise(number, count)
+    spec before = total
+    total = rounding.multiply(total, raised)
+    proof {
+      (earlier, last) =
+        (above_bar(factors[..at], whole.value()), power(number.value(), count.value()))
+      errors_agree(rounding, before, earlier, raised, last, total)
+      prove above_bar(factors[..at + 1], whole.value()) == earlier * last
+    }
   }
 
   total
