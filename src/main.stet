@@ -3,6 +3,7 @@ import cli
 import io
 import system
 import ./experiment { Experiment, Mistake }
+import ./limit { keeps_limits }
 import ./report
 import ./scale { Scale }
 import ./study { is_faithful, is_similar, listed_stand_for_all }
@@ -28,20 +29,27 @@ fn answer(contents: [u8], dropped_names: [Text]) -> Answer {
 
 fn answer_for(described: Experiment, dropped_names: [Text]) -> Answer {
   spec givens = described.quantities.map(quantity => quantity.given)
-  spec is_any_given = givens.any(given => given is not none)
+  spec limits = described.limits
+  spec has_verdict = givens.any(given => given is not none) or not limits.is_empty()
 
   // Only a combination of the engineer's own, or a name to drop, can be refused here.
   claim if described.own_combinations.is_empty() and dropped_names.is_empty() { succeeds }
 
-  // The exit code says whether a similar model exists.
-  claim if succeeds and is_any_given and study.combinations_of(described) returns all {
-    is_possible = any scales: List<Scale> { is_similar(scales, givens, all, dropped_names) }
+  // The exit code says whether a similar model exists within the limits.
+  claim if succeeds and has_verdict and study.combinations_of(described) returns all {
+    is_possible = any scales: List<Scale> {
+      is_similar(scales, givens, all, dropped_names) and keeps_limits(scales, limits)
+    }
+
     result.exit_code == if is_possible { 0 } else { exit_not_similar }
   }
 
   // With nothing dropped, no choice of favorites or own combinations can change the verdict.
-  claim if succeeds and is_any_given and dropped_names.is_empty() {
-    is_possible = any scales: List<Scale> { is_faithful(scales, givens, described.quantities) }
+  claim if succeeds and has_verdict and dropped_names.is_empty() {
+    is_possible = any scales: List<Scale> {
+      is_faithful(scales, givens, described.quantities) and keeps_limits(scales, limits)
+    }
+
     result.exit_code == if is_possible { 0 } else { exit_not_similar }
   }
 

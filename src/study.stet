@@ -5,8 +5,9 @@ import ./experiment {
   Dimension, Experiment, Mistake, OwnCombination, Quantity, dimensions_of, has_no_units,
 }
 import ./gauge { Gauge }
-import ./model { Model, Setup, keeps_givens }
-import ./reach { Range, Shortfall }
+import ./limit { Limit, keeps_limits }
+import ./model { Model, Setup, all_match, keeps_givens }
+import ./reach { Range, Shortfall, can_keep, shortfall_rules_out_all }
 import ./scale { Scale, fits_all, multiply_to_one, readings }
 import ./vector {
   Numbers, Vector, are_independent, can_be_built, canceling_is_mutual, cancels, cancels_all,
@@ -159,10 +160,23 @@ pub spec fn is_faithful(scales: [Scale], givens: [Scale?], quantities: [Quantity
   }
 }
 
+// Whether some similar model keeps every limit.
+pub spec fn is_in_reach(
+  givens: [Scale?],
+  limits: [Limit],
+  all: [Combination],
+  dropped_names: [Text],
+) -> Bool {
+  any scales: List<Scale> {
+    is_similar(scales, givens, all, dropped_names) and keeps_limits(scales, limits)
+  }
+}
+
 // Whether all that a trial tells the engineer is true.
 pub spec fn is_sound(
   trial: Trial,
   givens: [Scale?],
+  limits: [Limit],
   all: [Combination],
   dropped_names: [Text],
 ) -> Bool {
@@ -170,7 +184,11 @@ pub spec fn is_sound(
     and trial.dropped == all.filter(each => dropped_names.has(each.name))
     and match trial.outcome {
       :similar(solved, _) => is_similar(solved.scales, givens, all, dropped_names)
-      :out_of_reach(_) => true
+        and is_in_reach(givens, limits, all, dropped_names)
+      :out_of_reach(shortfall) => is_in_reach(givens, [], all, dropped_names)
+        and not is_in_reach(givens, limits, all, dropped_names)
+        and shortfall.cant_hold(givens, vectors_of(trial.required))
+        and every missed in shortfall.limits { limits.has(missed.limit) }
       :not_similar(found) => not found.is_empty()
         and every conflict in found { is_real(conflict, givens, vectors_of(trial.required)) }
         and every scales: List<Scale> { not is_similar(scales, givens, all, dropped_names) }
@@ -179,13 +197,23 @@ pub spec fn is_sound(
 
 // Tries to match every combination whose name isn't in `dropped_names`, within the limits.
 pub fn run_trial(setup: Setup, all: [Combination], dropped_names: [Text]) -> Trial {
-  claim is_sound(result, setup.givens, all, dropped_names)
+  claim is_sound(result, setup.givens, setup.limits, all, dropped_names)
 
   required = all.filter(each => not dropped_names.has(each.name))
   dropped = all.filter(each => dropped_names.has(each.name))
   vectors = required.map(each => each.exponents)
   if model.solve(setup, vectors) is some(solved) {
-    return Trial { required, dropped, outcome: apply_limits(setup, solved, dropped) }
+    outcome = apply_limits(setup, solved, dropped)
+    proof {
+      similar_just_if_required_match(setup.givens, all, dropped_names, vectors)
+      prove is_similar(solved.scales, setup.givens, all, dropped_names)
+        and keeps_limits(solved.scales, [])
+      if outcome is :out_of_reach(shortfall) {
+        shortfall_rules_out_all(shortfall, setup.limits, setup.givens, vectors)
+      }
+    }
+
+    return Trial { required, dropped, outcome }
   }
 
   found = conflicts.find(setup.givens, vectors)
@@ -198,6 +226,14 @@ pub fn run_trial(setup: Setup, all: [Combination], dropped_names: [Text]) -> Tri
 }
 
 fn apply_limits(setup: Setup, solved: Model, dropped: [Combination]) -> Outcome {
+  proved require keeps_givens(solved.scales, setup.givens)
+  claim match result {
+    :similar(same, _) => same == solved and can_keep(setup.limits, setup.givens, solved.required)
+    :out_of_reach(shortfall) => shortfall.cant_hold(setup.givens, solved.required)
+      and every missed in shortfall.limits { setup.limits.has(missed.limit) }
+    :not_similar(_) => false
+  }
+
   if setup.limits.is_empty() {
     no_ranges = Ranges { quantities: solved.scales.map(_ => none), dropped: dropped.map(_ => none) }
     return :similar(solved, no_ranges)
@@ -234,7 +270,13 @@ pub data Alternative { name: Text, trial: Trial }
 // shortfall. Dropping any other would leave all of those as they are.
 pub fn alternatives(setup: Setup, all: [Combination], trial: Trial) -> List<Alternative> {
   claim every each in result {
-    is_sound(each.trial, setup.givens, all, trial.dropped.map(gone => gone.name) + [each.name])
+    is_sound(
+      each.trial,
+      setup.givens,
+      setup.limits,
+      all,
+      trial.dropped.map(gone => gone.name) + [each.name],
+    )
   }
 
   in_the_way = match trial.outcome {

@@ -126,14 +126,14 @@ proof fn multiple_fits(gauge: Gauge, factors: [Factor], times: Int) {
   }
 }
 
-spec fn all_denominators(scales: [Scale]) -> Int {
+pub spec fn all_denominators(scales: [Scale]) -> Int {
   claim result > 0
 
   last = scales.last() else return 1
   all_denominators(scales[..scales.size - 1]) * denominators(last.factors)
 }
 
-proof fn multiple_fits_all(gauge: Gauge, scales: [Scale], times: Int) {
+pub proof fn multiple_fits_all(gauge: Gauge, scales: [Scale], times: Int) {
   require gauge.power == times * all_denominators(scales)
   claim fits_all(gauge, scales)
 

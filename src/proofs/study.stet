@@ -27,3 +27,16 @@ pub proof fn listed_stand_for_all(
     }
   }
 }
+
+proof fn similar_just_if_required_match(
+  givens: [Scale?],
+  all: [Combination],
+  dropped_names: [Text],
+  required: [Vector],
+) {
+  require required == vectors_of(all.filter(each => not dropped_names.has(each.name)))
+  claim every scales: List<Scale> {
+    is_similar(scales, givens, all, dropped_names)
+      == (keeps_givens(scales, givens) and all_match(scales, required))
+  }
+}

@@ -47,7 +47,7 @@ pub proof fn canceling_is_mutual(vector: [Integer], others: [Vector]) {
 }
 
 // The dot product of `witness` with the weighted sum of `rows`, over the first `count` entries.
-spec fn weighted_dot(rows: [Vector], weights: Numbers, witness: Numbers, count: Int) -> Int {
+pub spec fn weighted_dot(rows: [Vector], weights: Numbers, witness: Numbers, count: Int) -> Int {
   decreases count
 
   if count <= 0 { return 0 }
@@ -55,7 +55,7 @@ spec fn weighted_dot(rows: [Vector], weights: Numbers, witness: Numbers, count: 
     + weighted_sum(rows, weights, count - 1) * witness.at(count - 1)
 }
 
-proof fn weighted_dot_splits(rows: [Vector], weights: Numbers, witness: Numbers, count: Int) {
+pub proof fn weighted_dot_splits(rows: [Vector], weights: Numbers, witness: Numbers, count: Int) {
   require rows.size > 0
   decreases count
   claim weighted_dot(rows, weights, witness, count)
@@ -65,7 +65,7 @@ proof fn weighted_dot_splits(rows: [Vector], weights: Numbers, witness: Numbers,
   if count > 0 { weighted_dot_splits(rows, weights, witness, count - 1) }
 }
 
-proof fn weighted_dot_of_zero(rows: [Vector], weights: Numbers, witness: Numbers, count: Int) {
+pub proof fn weighted_dot_of_zero(rows: [Vector], weights: Numbers, witness: Numbers, count: Int) {
   require add_up_to_zero(rows, weights, count)
   decreases count
   claim weighted_dot(rows, weights, witness, count) == 0
@@ -108,7 +108,7 @@ pub proof fn adding_keeps_independence(rows: [Vector], row: Vector, witness: Num
   }
 }
 
-proof fn weighted_dot_of_built(
+pub proof fn weighted_dot_of_built(
   rows: [Vector],
   recipe: Recipe,
   target: [Integer],
