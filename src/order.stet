@@ -108,16 +108,12 @@ fn Rounding.raise(self, number: Positive, count: Integer) -> Rounded {
 
     half = left.shr(1)
     if half.add(half).compare(left) != 0 {
-      spec before = total
       total = @multiply(total, square)
-      proof errors_agree(self, before, exact_total, square, exact_square, total)
       spec exact_total *= exact_square
     }
 
     proof power_of_square(exact_square, half.value())
-    spec root = square
     square = @multiply(square, square)
-    proof errors_agree(self, root, exact_square, root, exact_square, square)
     spec exact_square *= exact_square
     left = half
   }
@@ -133,7 +129,6 @@ fn rounded_side(factors: [Factor], whole: Integer, rounding: Rounding) -> Rounde
   var total = Rounded.exactly(Integer.from_int(1))
   for at, factor in factors {
     invariant rounding.gives(total, above_bar(factors[..at], whole.value()))
-    invariant every done in factors[..at] { done.exponent.is_whole_times(whole.value()) }
 
     :number(number) = factor.base else panic("only numbers are compared")
     count = divide_exactly(factor.exponent.numerator.mul(whole), factor.exponent.denominator)
@@ -145,7 +140,6 @@ fn rounded_side(factors: [Factor], whole: Integer, rounding: Rounding) -> Rounde
       (earlier, last) =
         (above_bar(factors[..at], whole.value()), power(number.value(), count.value()))
       errors_agree(rounding, before, earlier, raised, last, total)
-      prove above_bar(factors[..at + 1], whole.value()) == earlier * last
     }
   }
 

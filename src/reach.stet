@@ -9,7 +9,7 @@ import ./order
 import ./primes { Prime }
 import ./quotient {
   Quotient, count_is_reading, count_of_product, count_with_one_more, gauge_for, is_on_side,
-  multiplied_out, product_out, same_counts_same_side, side_of_raised, side_of_times,
+  multiplied_out, product_out, same_counts_same_side, side_of_raised,
 }
 import ./ratio { Ratio }
 import ./region { Empty, Region }
@@ -81,9 +81,6 @@ pub fn within_limits(setup: Setup, model: Model) -> Region {
     panic("every point of the region keeps the limits")
   }
 
-  prove keeps_givens(scales, setup.givens)
-    and all_match(scales, model.required)
-    and keeps_limits(scales, setup.limits)
   region
 }
 

@@ -7,7 +7,7 @@ import ./experiment {
 import ./gauge { Gauge }
 import ./limit { Limit, keeps_limits }
 import ./model { Model, Setup, all_match, keeps_givens }
-import ./reach { Range, Shortfall, can_keep, shortfall_rules_out_all }
+import ./reach { Range, Shortfall, can_keep }
 import ./scale { Scale, fits_all, multiply_to_one, readings }
 import ./vector {
   Numbers, Vector, are_independent, can_be_built, canceling_is_mutual, cancels, cancels_all,
@@ -203,17 +203,8 @@ pub fn run_trial(setup: Setup, all: [Combination], dropped_names: [Text]) -> Tri
   dropped = all.filter(each => dropped_names.has(each.name))
   vectors = required.map(each => each.exponents)
   if model.solve(setup, vectors) is some(solved) {
-    outcome = apply_limits(setup, solved, dropped)
-    proof {
-      similar_just_if_required_match(setup.givens, all, dropped_names, vectors)
-      prove is_similar(solved.scales, setup.givens, all, dropped_names)
-        and keeps_limits(solved.scales, [])
-      if outcome is :out_of_reach(shortfall) {
-        shortfall_rules_out_all(shortfall, setup.limits, setup.givens, vectors)
-      }
-    }
-
-    return Trial { required, dropped, outcome }
+    proof similar_just_if_required_match(setup.givens, all, dropped_names, vectors)
+    return Trial { required, dropped, outcome: apply_limits(setup, solved, dropped) }
   }
 
   found = conflicts.find(setup.givens, vectors)

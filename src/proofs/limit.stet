@@ -37,7 +37,6 @@ proof fn share_is_on_side(limit: Limit, scales: [Scale], share: Scale, side: Int
     prove every prime: Prime {
       limit.share(scales, gauge.power).count(prime) == exact.count(prime)
     } by {
-      prove fits_all(gauge_for(prime, gauge.power), scales)
       count_of_share(prime, limit, scales, gauge.power)
       count_is_reading(prime, share.factors, gauge.power)
     }

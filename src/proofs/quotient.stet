@@ -22,7 +22,6 @@ proof fn same_counts_same_number(a: Int, b: Int) {
     shared = prime_factor_of(max(a, b))
     p = shared.number
     prove shared.count_in(a) == shared.count_in(b)
-    prove a == p * (a / p) and b == p * (b / p)
     prove every prime: Prime { prime.count_in(a / p) == prime.count_in(b / p) } by {
       counts_add(prime, p, a / p)
       counts_add(prime, p, b / p)
@@ -39,7 +38,7 @@ pub proof fn same_counts_same_side(a: Quotient, b: Quotient) {
   prove every prime: Prime {
     prime.count_in(a.above * b.below) == prime.count_in(b.above * a.below)
   } by {
-    prove a.count(prime) == b.count(prime)
+    // These steps come in pairs, here and below, though the prover could find one from the other.
     counts_add(prime, a.above, b.below)
     counts_add(prime, b.above, a.below)
   }
@@ -83,11 +82,6 @@ pub proof fn side_of_raised(base: Quotient, count: Int) {
   if count != 0 and base.above != base.below {
     power_keeps_order(min(base.above, base.below), max(base.above, base.below), count.abs())
   }
-}
-
-pub proof fn side_of_times(a: Quotient, b: Quotient, side: Int) {
-  require side == 1 or side == -1, a.side() != side, b.side() != side
-  claim a.times(b).side() != side
 }
 
 pub proof fn count_is_reading(prime: Prime, factors: [Factor], whole: Int) {

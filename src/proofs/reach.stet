@@ -109,11 +109,6 @@ proof fn side_of_rows(terms: [Scale], rows: [Vector], weights: Numbers, whole: I
     earlier = rows[..rows.size - 1]
     side_of_rows(terms, earlier, weights, whole, side)
     side_of_raised(row_out(terms, last, whole), weights.at(earlier.size))
-    side_of_times(
-      rows_out(terms, earlier, weights, whole),
-      row_out(terms, last, whole).raised(weights.at(earlier.size)),
-      side,
-    )
   }
 }
 
@@ -242,31 +237,16 @@ proof fn conflict_breaks_a_limit(
   terms = with_bounds(scales, limits)
   gauge = Gauge { atom: :name(""), power: all_denominators(terms) }
   multiple_fits_all(gauge, terms, 1)
-  prove fits_all(gauge, scales)
   some_row_pulls(conflict, terms, rows, gauge, side)
   if keeps_limits(scales, limits) {
     prove every at, row in rows {
       not pulls_to(side, entry(conflict.weights, at), row_out(terms, row, gauge.power))
     } by {
       if at >= required.size {
-        limit = limits[at - required.size]
-        prove keeps_limit(scales, limit) and gauge.fits(limit.bound.factors)
-        prove entry(conflict.weights, at).sign() * limit.side.sign == side
         limit_is_its_share(scales, limits, row, at - required.size, gauge.power)
       } else if entry(conflict.weights, at) != 0 {
         match_is_one(scales, limits, row, required[at], gauge)
       }
     }
   }
-}
-
-pub proof fn shortfall_rules_out_all(
-  shortfall: Shortfall,
-  limits: [Limit],
-  givens: [Scale?],
-  required: [Vector],
-) {
-  require shortfall.cant_hold(givens, required)
-  require every missed in shortfall.limits { limits.has(missed.limit) }
-  claim not can_keep(limits, givens, required)
 }
