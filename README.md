@@ -47,12 +47,13 @@ Its report begins:
       Re is dropped, and scales by 1/4 ~ 0.25.
 
 `--drop NAME` stops requiring a combination, and can be repeated. A file of `-` is standard input.
-The exit code is 1 for a conflict, 2 for bad input, 3 if the output was lost, and otherwise 0.
+The exit code is 1 for a conflict or a model that's out of reach, 2 for bad input, 3 if the output
+was lost, and otherwise 0.
 
 ## The file
 
 Lines may come in any order, and `#` starts a comment. Only `quantity` lines are needed. With no
-`scale`, `same` or `model` line, the report just lists the combinations.
+`scale`, `same`, `model` or `limit` line, the report just lists the combinations.
 
 | Line | Meaning |
 |-|-|
@@ -62,6 +63,8 @@ Lines may come in any order, and `#` starts a comment. Only `quantity` lines are
 | `scale chord = 1/4` | The model's value over the real one. |
 | `same density viscosity` | What the tunnel can't change, so its scale is 1. |
 | `model speed = 90 [m/s]` | The model's own value, for a quantity that has a real one. |
+| `limit speed <= 90 [m/s]` | A bound on the model's own value, by `<=` or `>=`, for a quantity that has a real one. |
+| `limit scale(Re) >= 1/2` | A bound on the scale of a quantity, or of a combination that you named, dropped or not. |
 
 In dimensions and combinations, a name or a factor in parentheses multiplies what comes before it,
 as in `M (L T)^-1`.
@@ -73,6 +76,45 @@ converted.
 
 If you give too little, some settings are `free`, and others are written in terms of them, as in
 `4 / scale(speed)`.
+
+## Limits
+
+Every limit has to hold, and a value exactly on its limit is within it. Take the wing above with only
+`same viscosity` given, and with these lines:
+
+    limit speed <= 90 [m/s]
+    limit scale(density) <= 4
+    limit chord <= 0.8
+
+Its table shows `limited` for the free settings, and ends with:
+
+    Within the limits, each taken alone:
+      6000 <= lift <= 15428.5 [N]
+      35 <= speed <= 90 [m/s]
+      0.311112 <= chord <= 0.8 [m]
+      1.55556 <= scale(density) <= 4
+      0.5 <= scale(sound) <= 1.28571
+
+There's a line for each quantity or dropped combination that's free or depends on a free setting, if
+it has a bound. You can have any value in one range, but it may narrow the others. The ends are
+rounded inward, so you can type either back in. They're exact if no six-digit number is in the range.
+
+If some settings match but none keep the limits, the report shows a set that can't hold, though it
+could without any one member. With `scale chord = 1/4`, and a density of at most 3, that's:
+
+    Out of reach: no settings match within the limits.
+      These can't all hold:
+        Re matches
+        speed <= 90 [m/s], which would have to be 93.3334
+        scale(density) <= 3, which would have to be 3.11112
+
+Moving any one of those limits as far as it says would let the set hold, though another set may then
+be in the way. What dropping each of its combinations would allow comes next. A conflict is reported
+whatever the limits, and the advice on what else has to go leaves them aside.
+
+No number is refused as too extreme: limits are compared exactly, however long or close they are. An
+end of a range, or a bound that a limit would have to be, is written in its exact form if it's above
+1e300 or below 1e-300.
 
 ## What a drop rests on
 
@@ -119,9 +161,12 @@ Proved:
 - Each conflict is a product of required combinations in which only given quantities are left. Its
   scale is what those come to, which isn't 1, and no settings match all of its combinations.
 - The last two points also hold for what each further drop would allow, or wouldn't.
-- If you give any scale, the verdict is a conflict just when no settings match all that is required.
-  With nothing dropped, that's just when none keep every unitless product the same, listed or not.
-  So favorites and your own combinations can't change that verdict.
+- If you give any scale or limit, the verdict is a conflict just when no settings match all that is
+  required. With nothing dropped, that's just when none keep every unitless product the same, listed
+  or not. So favorites and your own combinations can't change that verdict.
+- A table is offered only if some matching settings keep every limit. "Out of reach" is said only if
+  some settings match and none of them do, and the set that's shown really can't hold. That goes for
+  each further drop too. src/quotient.stet defines "at most" by multiplying the numbers out.
 - Each combination is marked as your choice or the program's by the rule above. Those picked for a
   table's warning are all the required ones that the program chose, or none if every dropped one
   scales by exactly 1, whatever you choose for the free settings.
@@ -132,13 +177,18 @@ numbers and of unknowns.
 Checked on every run:
 - The solver's steps aren't proved. Its settings are accepted only after a proved check that they
   match. If it missed a model that exists, the program would crash rather than report a conflict.
+- Nor are the steps that look for settings within the limits. A proved check accepts either one
+  such model or a set that can't hold, or else the program would crash.
 - Nor are the steps of the search for smaller combinations. A proved check accepts each of its finds
   as unitless, or else the program would crash.
 
 Only tested:
-- Reading the file and the command line, which includes the scale that a `model` line comes to.
+- Reading the file and the command line, which includes the scale that a `model` or `limit` line
+  comes to.
 - Writing the report, which is the only place where a scale factor is rounded. That includes the
   model's values, how far off a dropped combination is, and printing the warning under each table.
+- The ranges, and their rounding. That each value in one can be had is tested, and not proved.
+- That an out-of-reach set needs all of its members, and what each of its limits would have to be.
 - That the program finishes without a crash, and that main exits with the verdict's code.
 - That names are distinct, which settings are left free, and why one of your combinations is refused.
 - That a conflict needs all of its members, that every single drop that would do is offered, and the
@@ -146,6 +196,7 @@ Only tested:
 - That the exponents are as small as they can be, if the quantities' powers are whole and from -4
   to 4. With other powers the search may be cut short, and then a much smaller set may exist.
 
-test/reference.py checks the printed reports of 600 random experiments with arithmetic of its own.
-It draws every kind of line, real values and `--drop`, and checks the rounded digits and the warnings
-too.
+test/reference.py checks the printed reports of 1,200 random experiments with arithmetic of its own,
+and half of them have limits. It draws every kind of line, real values and `--drop`, and checks the
+rounded digits, the warnings and the ranges too. test/large_limits.py runs twenty quantities with
+thirty limits, which take about a second.
