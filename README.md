@@ -112,7 +112,8 @@ Moving any one of those limits as far as it says would let the set hold, though 
 be in the way. What dropping each of its combinations would allow comes next. A conflict is reported
 whatever the limits, and the advice on what else has to go leaves them aside.
 
-No number is refused as too extreme: limits are compared exactly, however long or close they are. An
+No number is refused as too extreme: limits are compared exactly, however long or close they are.
+But a number of 1,000 digits with an exponent as long can take seconds, and one of 5,000 minutes. An
 end of a range, or a bound that a limit would have to be, is written in its exact form if it's above
 1e300 or below 1e-300.
 
