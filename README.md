@@ -113,9 +113,9 @@ be in the way. What dropping each of its combinations would allow comes next. A 
 whatever the limits, and the advice on what else has to go leaves them aside.
 
 No number is refused as too extreme: limits are compared exactly, however long or close they are.
-But a number of 1,000 digits with an exponent as long can take seconds, and one of 5,000 minutes. An
-end of a range, or a bound that a limit would have to be, is written in its exact form if it's above
-1e300 or below 1e-300.
+But a number of 1,000 digits with an exponent as long can take seconds. At 5,000 digits, it can take
+minutes. An end of a range, or a bound that a limit would have to be, is written in its exact form if
+it's above 1e300 or below 1e-300.
 
 ## What a drop rests on
 
