@@ -1,10 +1,12 @@
 # Notes
 
 ## Open questions about the spec
-- **Should "out of reach" carry the warning when its set has a combination that the program chose?**
-  Only tables get it, as the rule says. But take examples/wing.txt without its `prefer` line, and
-  with `limit lift <= 2000`. Dropping Re is then out of reach, since the program's Pi1 puts the lift
-  at 6000 N. With the lift coefficient in its place, the lift would be 1500 N, and within the limit.
+- **When `--max` and `--min` options compete, should the one that's typed first win?** The ticket
+  doesn't say, and one end may rule out another. For the wing under "Limits" in README.md, the
+  biggest chord needs a density of at least 14/9, and the smallest needs 4. So
+  `--min chord --min density` gives 7/36 and 4, and `--min density --min chord` gives 14/9 and 1/2.
+  For now they're taken as typed, each within what the earlier ones leave. One whose quantity is
+  unbounded waits, in case a later one bounds it, so a note is always true of the table above it.
 
 ## Rules that must always hold
 1. Every combination has exactly zero mass, zero length and zero time.
@@ -16,13 +18,18 @@
 7. A conflict is reported only if no settings could match all of its combinations.
 8. After a drop that leaves the model distorted, settings that rest on a combination that I didn't
    choose always carry the warning, and no others do. README.md says what counts as my choice, and
-   which case that misses.
-9. A file that was accepted before gets the same combinations, settings and exit code, unless one of
-   its numbers has the form `20^1/2`.
+   which case that misses. After any drop, a set that can't hold carries it just if it lists
+   combinations that the program chose, and it names just those.
+9. A file that was accepted before gets the same combinations, settings and exit code from the same
+   options, unless one of its numbers has the form `20^1/2`.
 10. A table is offered only if some matching settings keep every limit exactly, and "out of reach"
     is said only if none do. A value exactly on its limit is within it.
 11. Every value in a range, as it's shown, can be had in settings that match and keep every limit.
-12. A file with no limit gets the same report and exit code as before there were limits.
+12. A file with no limit gets the same report and exit code from the same options as before there
+    were limits.
+13. A setting that's marked `max` or `min` has its exact value, and never a rounded one.
+14. Without `--max` or `--min`, every report and exit code is as before there were those options,
+    but for the warning on a set that can't hold.
 
 ## Other rules
 - Favorites are the repeating variables: the exponents of the other quantities are kept small first,
@@ -39,6 +46,7 @@
 - If several sets can't hold within the limits, one is shown, and it may not be the shortest.
 - Limits don't change which settings are free or which tables get the warning, even if they leave
   just one value.
+- `--max` and `--min` add nothing to a report that has no table, but their names are still checked.
 - A line ends with LF, CR LF or CR.
 - A quantity's scale can be given only once, even if the two lines would agree.
 - `a / b c`, `a / b (c)`, `1:100/3` and `1:4*10^3` are refused as ambiguous. Parentheses nested
