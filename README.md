@@ -137,6 +137,9 @@ scale depends on a free setting doesn't scale by exactly 1. This goes for the ve
 for each one under "Dropping ... would allow". The warning names every such required combination,
 and doesn't change the exit code.
 
+When anything is dropped, under "Dropping ..." or by `--drop`, a set that can't hold gets the warning
+too, if it lists combinations that are the program's choice. There the warning names just those.
+
 The warning misses one case. If a combination of your own has two quantities that aren't favorites,
 either of two others may complete the set, and both count as your choice. Take drag, speed, length,
 density and viscosity, with `prefer speed length density` and

@@ -701,6 +701,80 @@ test "the ranges come after the warning, and leave out what has no bound" with s
   })
 }
 
+const wing_without_favorites = """
+  quantity lift M L T^-2 = 24000 [N]
+  quantity speed L / T = 70 [m/s]
+  quantity chord L = 1.6 [m]
+  quantity density M L^-3
+  quantity viscosity M / (L T)
+  quantity sound L / T
+  combination Re = density speed chord / viscosity
+  combination Ma = speed / sound
+  scale chord = 1/4
+  limit lift <= 2000 [N]
+
+  """
+
+test "a drop that's out of reach gets the warning if the program chose some of its set"
+    with scenarios {
+  expected = """
+    Unitless combinations:
+      Re = speed * chord * density / viscosity
+      Ma = speed / sound
+      Pi1 = lift / (speed * chord * viscosity)
+
+    Not similar: the required combinations can't all match.
+      Re and Ma can't match together:
+        Re / Ma = chord * density * sound / viscosity
+        This has to scale by 1, but what is given scales it by 1/4 ~ 0.25.
+
+    Dropping Re is out of reach:
+      These can't all hold:
+        Ma matches
+        Pi1 matches
+        lift <= 2000 [N], which would have to be 6000
+      Warning: the program chose Pi1, and another choice could give other settings.
+      Name the combinations that you mean to keep.
+
+    Dropping Ma is out of reach:
+      These can't all hold:
+        Re matches
+        Pi1 matches
+        lift <= 2000 [N], which would have to be 24000
+      Warning: the program chose Pi1, and another choice could give other settings.
+      Name the combinations that you mean to keep.
+    """
+  input = wing_without_favorites + "same density viscosity sound"
+  expect_run("-", input, printed(expected, exit_code: 1))
+}
+
+test "the verdict's set gets the warning only after a drop, and for its own members only"
+    with scenarios {
+  (arguments, warning) = each(
+    ("-", ""),
+    (
+      "- --drop Re",
+      """
+          Warning: the program chose Pi2, and another choice could give other settings.
+          Name the combinations that you mean to keep.
+
+        """,
+    ),
+  )
+  input = wing_without_favorites + "quantity angle 1\nsame viscosity sound"
+  scenarios.run(main, autostart: false, () => {
+    expect run_command(arguments, input: input).stdout.contains("""
+      Out of reach: no settings match within the limits.
+        These can't all hold:
+          Ma matches
+          Pi2 matches
+          lift <= 2000 [N], which would have to be 6000
+      {warning}
+      Dropping Ma
+      """)
+  })
+}
+
 test "a limit on a model's value needs a real one" with scenarios {
   lines = "limit speed <= 90 [m/s]\nlimit density <= 4\n"
   message = "line 10: density needs a real value to compare this with"

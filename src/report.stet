@@ -89,16 +89,16 @@ fn settings(experiment: Experiment, trial: Trial, model: Model, ranges: Ranges) 
     text += "{combination.name} is dropped, and scales by {distortion}.\n"
   }
 
-  chosen = names_of(trial.to_warn_about(model))
-  if not chosen.is_empty() {
-    text += """
-      Warning: the program chose {listed(chosen)}, and another choice could give other settings.
-      Name the combinations that you mean to keep.
+  text + warning(trial.to_warn_about(model)) + ranges_text(experiment, trial, ranges)
+}
 
-      """
-  }
+fn warning(chosen: [Combination]) -> Text {
+  if chosen.is_empty() { return "" }
+  """
+    Warning: the program chose {listed(names_of(chosen))}, and another choice could give other settings.
+    Name the combinations that you mean to keep.
 
-  text + ranges_text(experiment, trial, ranges)
+    """
 }
 
 fn settings_row(quantity: Quantity, factor: Scale, is_free: Bool, is_limited: Bool) -> List<Text> {
@@ -182,7 +182,7 @@ fn cant_hold(trial: Trial, shortfall: Shortfall) -> Text {
     text += "  {missed.limit.text}, which would have to be {bound}\n"
   }
 
-  text
+  text + warning(trial.to_warn_about_in(shortfall))
 }
 
 fn names_of(combinations: [Combination]) -> List<Text> { combinations.map(each => each.name) }

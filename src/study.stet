@@ -254,6 +254,20 @@ pub fn Trial.to_warn_about(self, solved: Model) -> List<Combination> {
   @required.filter(each => each.is_programs_choice)
 }
 
+// Returns the shortfall's combinations that the program chose, if anything is dropped. With nothing
+// dropped, every unitless product has to match, however the combinations are written.
+pub fn Trial.to_warn_about_in(self, shortfall: Shortfall) -> List<Combination> {
+  claim every each: Combination {
+    result.has(each)
+      == (not @dropped.is_empty()
+        and each.is_programs_choice
+        and any at in shortfall.combinations { @required[at] == each })
+  }
+
+  if @dropped.is_empty() { return [] }
+  shortfall.combinations.map(at => @required[at]).filter(each => each.is_programs_choice)
+}
+
 // What would happen if one more combination were dropped.
 pub data Alternative { name: Text, trial: Trial }
 

@@ -305,9 +305,10 @@ def check_ranges(lines, experiment, combinations, dropped, scales):
     return limited
 
 
-def check_out_of_reach(section, experiment, required):
+def check_out_of_reach(section, experiment, required, is_after_drop):
     """The set can't hold, and needs all of its members. Returns the combinations in it."""
-    heading, *lines = section.splitlines()[1:]
+    heading, *rest = section.splitlines()[1:]
+    lines = list(takewhile(lambda line: line.startswith("    "), rest))
     names = re.findall(r"^    (\w+) matches$", section, re.M)
     assert heading == "  These can't all hold:" and names == [name for name in required if name in names]
     missed = [re.fullmatch(r"    (.*), which would have to be (.*)", line).groups() for line in lines[len(names) :]]
@@ -315,6 +316,10 @@ def check_out_of_reach(section, experiment, required):
     limits = [next(limit for limit in in_order if limit.text == text) for text, _ in missed]
     members, givens = {name: required[name] for name in names}, experiment.givens
     seen["a set with combinations" if names else "a set of limits alone"] += 1
+    warning = warning_about(members, experiment)
+    if warning:
+        seen["a set with a warning" if is_after_drop else "a set that needs no warning"] += 1
+    assert rest[len(lines) :] == (warning if is_after_drop else [])
 
     assert not can_hold(members.values(), limits, givens)
     assert all(can_hold(without(members, [name]).values(), limits, givens) for name in names)
@@ -340,19 +345,23 @@ def is_engineers_choice(name, combination, experiment):
     return name in experiment.own or (len(set(combination) - set(favorites)) == 1 and are_independent)
 
 
-def expected_warning(experiment, required, is_distorted):
-    chosen = [name for name, each in required.items() if not is_engineers_choice(name, each, experiment)]
-    if not is_distorted:
-        return []
+def warning_about(combinations, experiment):
+    chosen = [name for name, each in combinations.items() if not is_engineers_choice(name, each, experiment)]
     if not chosen:
-        seen["distorted, with no warning"] += 1
         return []
-    seen["warning"] += 1
     names = " and ".join(filter(None, [", ".join(chosen[:-1]), chosen[-1]]))
     return [
         f"  Warning: the program chose {names}, and another choice could give other settings.",
         "  Name the combinations that you mean to keep.",
     ]
+
+
+def expected_warning(experiment, required, is_distorted):
+    if not is_distorted:
+        return []
+    warning = warning_about(required, experiment)
+    seen["warning" if warning else "distorted, with no warning"] += 1
+    return warning
 
 
 def check_settings(section, experiment, combinations, dropped):
@@ -466,7 +475,8 @@ def check_trial(experiment, combinations, dropped, result):
     assert result.returncode == 1
     if is_enough([]):
         assert verdict.startswith("Out of reach: no settings match within the limits.\n")
-        assert check_out_of_reach(verdict, experiment, required) == [each.split()[1] for each in alternatives]
+        names = check_out_of_reach(verdict, experiment, required, is_after_drop=bool(dropped))
+        assert names == [each.split()[1] for each in alternatives]
     else:
         seen["conflict after a drop" if dropped else "conflict"] += 1
         assert verdict.startswith("Not similar")
@@ -485,7 +495,7 @@ def check_trial(experiment, combinations, dropped, result):
             check_settings(section, experiment, combinations, dropped + [name])
         elif outcome == "is out of reach":
             assert is_enough([name])
-            check_out_of_reach(section, experiment, without(required, [name]))
+            check_out_of_reach(section, experiment, without(required, [name]), is_after_drop=True)
         else:
             check_conflicts(section, without(required, [name]), givens)
             further = names_in(re.search(rf"It would be if (.*) went too{proviso}\.$", section)[1])
@@ -531,4 +541,4 @@ if __name__ == "__main__":
         total = sum(pool.map(kinds_checked, range(1200)), Counter())
 
     # Every kind of line, setting, verdict, range, warning and refusal came up often enough to have been tested.
-    assert len(total) == 28 and min(total.values()) > 20, total
+    assert len(total) == 30 and min(total.values()) > 20, total
