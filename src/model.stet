@@ -1,4 +1,5 @@
 // Solves for the settings that make a model similar to the real thing.
+import ./goal { Goal }
 import ./limit { Limit }
 import ./null_space { NullSpace }
 import ./ratio { Ratio }
@@ -11,6 +12,7 @@ pub data Setup {
   givens: List<Scale?>,  // the model's value over the real one, or none if it's to be solved for
   favorites: List<Int>,
   limits: List<Limit> = [],
+  goals: List<Goal> = [],  // most wanted first
 } where names.size == givens.size
 
 // A model that is similar to the real thing. Only `solve` can make one.

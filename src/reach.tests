@@ -1,18 +1,8 @@
 import ./display
-import ./helpers { scale_of, setup_of }
+import ./helpers { limit_of, scale_of, setup_of }
 import ./limit { Side }
 import ./model
 import ./vector { vector_of }
-
-fn limit_of(exponents: [Int], side: Side, bound: Str) -> Limit {
-  Limit {
-    text: "{exponents} {side.name} {bound}",
-    exponents: vector_of(exponents),
-    side,
-    bound: scale_of(bound),
-    real: Scale.one(),
-  }
-}
 
 // Returns none if the limits can be kept.
 fn shortfall_in(setup: Setup, required: [Vector]) -> Shortfall? {
