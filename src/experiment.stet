@@ -2,6 +2,7 @@
 import scan { Scanner }
 import unicode
 import ./formula
+import ./goal { Goal }
 import ./limit { Limit, Side }
 import ./model { Setup }
 import ./ratio { Ratio, in_common_unit, weighted_total }
@@ -117,12 +118,13 @@ fn whole_powers(quantities: [Quantity], dimension: Int) -> Vector {
   in_common_unit(quantities.map(quantity => quantity.powers[dimension])).1
 }
 
-pub fn Experiment.setup(self) -> Setup {
+pub fn Experiment.setup(self, goals: [Goal] = []) -> Setup {
   Setup {
     names: @quantities.map(quantity => quantity.name),
     givens: @quantities.map(quantity => quantity.given),
     favorites: @favorites,
     limits: @limits,
+    goals,
   }
 }
 
@@ -323,6 +325,6 @@ fn Experiment.read_position(self, edit input: Scanner) -> Int {
   @position_of(name) else fail input.error("no quantity is named {name}")
 }
 
-fn Experiment.position_of(self, name: Str) -> Int? {
+pub fn Experiment.position_of(self, name: Str) -> Int? {
   @quantities.find_where(quantity => quantity.name == name)
 }

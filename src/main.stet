@@ -3,6 +3,7 @@ import cli
 import io
 import system
 import ./experiment { Experiment, Mistake }
+import ./goal { End, Goal }
 import ./limit { keeps_limits }
 import ./report
 import ./scale { Scale }
@@ -12,9 +13,16 @@ import ./study { is_faithful, is_similar, listed_stand_for_all }
 data Options {
   file: cli.FileOrDash,  // the experiment, or - for standard input
   drop: List<Text>,      // don't require this combination to match
+  ends: List<EndOption>,
 }
 
+// These share a list, since the order in which they're typed matters.
+type EndOption =
+  | max(Text)  // put this quantity at the top of its range
+  | min(Text)  // put this quantity at the bottom of its range
+
 Options is cli.Cli { file as "FILE", drop as "--drop NAME" }
+EndOption is cli.Cli { max as "--max NAME", min as "--min NAME" }
 
 const exit_not_similar: u8 = 1
 const exit_bad_input: u8 = 2
@@ -22,12 +30,33 @@ const exit_output_lost: u8 = 3
 
 data Answer { text: Text, exit_code: u8 }
 
-fn answer(contents: [u8], dropped_names: [Text]) -> Answer {
+fn answer(contents: [u8], dropped_names: [Text], ends: [EndOption]) -> Answer {
   source = contents.utf8() else fail Mistake { line: none, message: "the input isn't UTF-8 text" }
-  answer_for(experiment.parse(source), dropped_names)
+  described = experiment.parse(source)
+  answer_for(described, dropped_names, goals_of(described, ends))
 }
 
-fn answer_for(described: Experiment, dropped_names: [Text]) -> Answer {
+fn goals_of(described: Experiment, ends: [EndOption]) -> List<Goal> {
+  var goals = List<Goal>()
+  for option in ends {
+    (name, end) = match option {
+      :max(name) => (name, End.max)
+      :min(name) => (name, End.min)
+    }
+
+    at = described.position_of(name)
+      else fail Mistake { line: none, message: "no quantity is named {name}" }
+    if goals.any(goal => goal.at == at) {
+      fail Mistake { line: none, message: "--max and --min can name {name} only once" }
+    }
+
+    goals.push(Goal { at, end })
+  }
+
+  goals
+}
+
+fn answer_for(described: Experiment, dropped_names: [Text], goals: [Goal]) -> Answer {
   spec givens = described.quantities.map(quantity => quantity.given)
   spec limits = described.limits
   spec has_verdict = givens.any(given => given is not none) or not limits.is_empty()
@@ -67,14 +96,14 @@ fn answer_for(described: Experiment, dropped_names: [Text]) -> Answer {
   var text = report.combinations_section(described, all)
   if not described.has_model() { return Answer { text, exit_code: 0 } }
 
-  setup = described.setup()
+  setup = described.setup(goals)
   trial = study.run_trial(setup, all, dropped_names)
   text += "\n" + report.trial_section(described, trial)
   for alternative in study.alternatives(setup, all, trial) {
     text += "\n" + report.alternative_section(described, alternative)
   }
 
-  Answer { text, exit_code: if trial.outcome is :similar(_, _) { 0 } else { exit_not_similar } }
+  Answer { text, exit_code: if trial.outcome is :similar(_) { 0 } else { exit_not_similar } }
 }
 
 fn complain(exit_code: u8, message: Str) -> u8 {
@@ -87,7 +116,7 @@ fn main() -> u8 {
     return complain(exit_bad_input, "{e}")
   }
 
-  found = answer(contents, options.drop) catch mistake {
+  found = answer(contents, options.drop, options.ends) catch mistake {
     place = if mistake.line is some(line) { "line {line}: " } else { "" }
     return complain(exit_bad_input, place + mistake.message)
   }

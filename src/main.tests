@@ -775,6 +775,187 @@ test "the verdict's set gets the warning only after a drop, and for its own memb
   })
 }
 
+const roomy_tunnel = """
+  {tunnel}limit speed <= 90 [m/s]
+  limit scale(density) <= 4
+  limit chord <= 0.8 [m]
+
+  """
+
+const tight_tunnel = """
+  {tunnel}scale chord = 1/4
+  limit speed <= 90 [m/s]
+  limit scale(density) <= 3
+  """
+
+test "--max and --min give quantities the ends of their ranges" with scenarios {
+  expected = """
+    Unitless combinations:
+      Re = speed * chord * density / viscosity
+      Pi1 = lift / (speed^2 * chord^2 * density)
+
+    Similar: with these settings, every required combination matches.
+      Quantity   Setting  Scale (model/real)  Real   Model    Unit
+      lift       solved   9/14 ~ 0.642857     24000  15428.6  N
+      speed      solved   9/7 ~ 1.28571       70     90       m/s
+      chord      max      1/2 ~ 0.5           1.6    0.8      m
+      density    min      14/9 ~ 1.55556
+      viscosity  given    1
+    """
+  expect_run("- --max chord --min density", roomy_tunnel, printed(expected))
+}
+
+test "an end is exact, though its range shows it rounded" with scenarios {
+  expected = """
+    Unitless combinations:
+      Re = speed * chord * density / viscosity
+      Pi1 = lift / (speed^2 * chord^2 * density)
+
+    Similar: with these settings, every required combination matches.
+      Quantity   Setting  Scale (model/real)   Real   Model                   Unit
+      lift       solved   7/36 * scale(speed)  24000  14000/3 * scale(speed)  N
+      speed      free     limited              70     limited                 m/s
+      chord      min      7/36 ~ 0.194444      1.6    0.311111                m
+      density    solved   36/7 / scale(speed)
+      viscosity  given    1
+      Within the limits, each taken alone:
+        6000 <= lift <= 6000 [N]
+        90 <= speed <= 90 [m/s]
+        4 <= scale(density) <= 4
+    """
+  expect_run("- --min chord", roomy_tunnel, printed(expected))
+}
+
+test "what's still free keeps a range, which may be narrower" with scenarios {
+  expected = """
+    Unitless combinations:
+      Re = speed * chord * density / viscosity
+      Pi1 = lift / (speed^2 * chord^2 * density)
+
+    Similar: with these settings, every required combination matches.
+      Quantity   Setting  Scale (model/real)  Real   Model                 Unit
+      lift       solved   1/2 * scale(speed)  24000  12000 * scale(speed)  N
+      speed      free     limited             70     limited               m/s
+      chord      max      1/2 ~ 0.5           1.6    0.8                   m
+      density    solved   2 / scale(speed)
+      viscosity  given    1
+      Within the limits, each taken alone:
+        6000 <= lift <= 12000 [N]
+        35 <= speed <= 70 [m/s]
+        2 <= scale(density) <= 4
+    """
+  expect_run("- --max chord", roomy_tunnel + "limit scale(density) >= 2", printed(expected))
+}
+
+test "a drop's table gets the ends, and the verdict stays as it is" with scenarios {
+  expected = """
+    Unitless combinations:
+      Re = speed * chord * density / viscosity
+      Pi1 = lift / (speed^2 * chord^2 * density)
+
+    Out of reach: no settings match within the limits.
+      These can't all hold:
+        Re matches
+        speed <= 90 [m/s], which would have to be 93.3334
+        scale(density) <= 3, which would have to be 3.11112
+
+    Dropping Re would allow:
+      Quantity   Setting  Scale (model/real)  Real   Model    Unit
+      lift       solved   243/784 ~ 0.309949  24000  7438.78  N
+      speed      max      9/7 ~ 1.28571       70     90       m/s
+      chord      given    1/4 ~ 0.25          1.6    0.4      m
+      density    max      3
+      viscosity  given    1
+      Re is dropped, and scales by 27/28 ~ 0.964286.
+    """
+  expect_run("- --max speed --max density", tight_tunnel, printed(expected, exit_code: 1))
+}
+
+test "an option with no end gets a note, in the quantities' order" with scenarios {
+  expected = """
+    Unitless combinations:
+      Re = speed * chord * density / viscosity
+      Pi1 = lift / (speed^2 * chord^2 * density)
+
+    Similar apart from Re: with these settings, the rest match.
+      Quantity   Setting  Scale (model/real)     Real   Model                  Unit
+      lift       solved   3/16 * scale(speed)^2  24000  4500 * scale(speed)^2  N
+      speed      free     limited                70     limited                m/s
+      chord      given    1/4 ~ 0.25             1.6    0.4                    m
+      density    max      3
+      viscosity  given    1
+      Re is dropped, and scales by 3/4 * scale(speed).
+      Within the limits, each taken alone:
+        lift <= 7438.77 [N]
+        speed <= 90 [m/s]
+        scale(Re) <= 0.964285
+      Note: --min speed has no effect here.
+      Note: --max chord has no effect here.
+    """
+  expect_run("- --drop Re --max chord --min speed --max density", tight_tunnel, printed(expected))
+}
+
+test "an end may be a root, and its quantity needn't be the free one" with scenarios {
+  ship = """
+    quantity speed L / T = 10 [m/s]
+    quantity length L = 150 [m]
+    quantity gravity L T^-2
+    prefer length gravity
+    combination Fr = speed^2 / (gravity length)
+    same gravity
+    limit length <= 7.5 [m]
+    """
+  expected = """
+    Unitless combinations:
+      Fr = speed^2 / (length * gravity)
+
+    Similar: with these settings, every required combination matches.
+      Quantity  Setting  Scale (model/real)       Real  Model    Unit
+      speed     max      (1/20)^(1/2) ~ 0.223607  10    2.23607  m/s
+      length    solved   1/20 ~ 0.05              150   7.5      m
+      gravity   given    1
+    """
+  expect_run("- --max speed", ship, printed(expected))
+}
+
+test "if two ends compete, the one that's typed first wins" with scenarios {
+  (arguments, chord, density) = each(
+    ("- --min chord --min density", "min      7/36 ", "min      4\n"),
+    ("- --min density --min chord", "min      1/2 ", "min      14/9 "),
+    ("- --min speed --max lift", "solved   1/2 ", "solved   4\n"),
+  )
+  scenarios.run(main, autostart: false, () => {
+    report = run_command(arguments, input: roomy_tunnel).stdout
+    expect report.contains("  chord      {chord}") and report.contains("  density    {density}")
+  })
+}
+
+test "with no limit nothing has an end, and with no table there's no note" with scenarios {
+  expect_run("- --max speed", sphere, printed(sphere_combinations))
+  expect_run("- --max speed", sphere + "scale length = 1/4\nsame viscosity", printed("""
+    {sphere_combinations}
+
+    Similar: with these settings, every required combination matches.
+      Quantity   Setting  Scale (model/real)
+      drag       solved   1/4 * scale(speed)
+      speed      free     any
+      length     given    1/4 ~ 0.25
+      density    solved   4 / scale(speed)
+      viscosity  given    1
+      Note: --max speed has no effect here.
+    """))
+}
+
+test "an end needs a quantity's name, and only once" with scenarios {
+  (arguments, message) = each(
+    ("- --max chord --min chord", "--max and --min can name chord only once"),
+    ("- --min speed --max chord --min speed", "--max and --min can name speed only once"),
+    ("- --max span", "no quantity is named span"),
+    ("- --drop Re --min Re", "no quantity is named Re"),
+  )
+  expect_run(arguments, roomy_tunnel, refused(message))
+}
+
 test "a limit on a model's value needs a real one" with scenarios {
   lines = "limit speed <= 90 [m/s]\nlimit density <= 4\n"
   message = "line 10: density needs a real value to compare this with"
@@ -848,6 +1029,6 @@ test "damaged input is answered or refused, with no crash or hang" (position: u1
   at = Int(position) % input.size
   if new_byte is some(byte) { input[at] = byte } else { input.truncate(at) }
   _ = tasks.isolated(limits: tasks.Limits { cpu: :total(5s), memory: 1 << 28 }, () => {
-    answer(input, []).exit_code catch _ { exit_bad_input }
+    answer(input, [], []).exit_code catch _ { exit_bad_input }
   })
 }

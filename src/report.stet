@@ -5,11 +5,11 @@ import ./conflicts { Conflict }
 import ./display
 import ./experiment { Experiment, Measurement, Quantity }
 import ./formula { Factor }
-import ./model { Model }
+import ./goal { End }
 import ./ratio { Ratio }
 import ./reach { Range, Shortfall }
 import ./scale { Scale }
-import ./study { Alternative, Combination, Ranges, Trial }
+import ./study { Alternative, Combination, Ranges, Settings, Trial }
 
 pub fn combinations_section(experiment: Experiment, all: [Combination]) -> Text {
   if all.is_empty() { return "No combination of these quantities is unitless.\n" }
@@ -31,8 +31,7 @@ pub fn combinations_section(experiment: Experiment, all: [Combination]) -> Text 
 
 pub fn trial_section(experiment: Experiment, trial: Trial) -> Text {
   match trial.outcome {
-    :similar(model, ranges) =>
-      "{verdict(trial)}\n{indented(settings(experiment, trial, model, ranges))}"
+    :similar(found) => "{verdict(trial)}\n{indented(settings(experiment, trial, found))}"
     :not_similar(conflicts) => {
       explanations = conflicts.map(conflict => explanation(experiment, trial, conflict))
       "Not similar: the required combinations can't all match.\n{indented(explanations.join(""))}"
@@ -45,8 +44,8 @@ pub fn trial_section(experiment: Experiment, trial: Trial) -> Text {
 pub fn alternative_section(experiment: Experiment, alternative: Alternative) -> Text {
   trial = alternative.trial
   match trial.outcome {
-    :similar(model, ranges) => {
-      allowed = settings(experiment, trial, model, ranges)
+    :similar(found) => {
+      allowed = settings(experiment, trial, found)
       "Dropping {alternative.name} would allow:\n{indented(allowed)}"
     }
     :not_similar(conflicts) => {
@@ -71,7 +70,8 @@ fn verdict(trial: Trial) -> Text {
   }
 }
 
-fn settings(experiment: Experiment, trial: Trial, model: Model, ranges: Ranges) -> Text {
+fn settings(experiment: Experiment, trial: Trial, found: Settings) -> Text {
+  Settings { model, ranges, met, unmet } = found
   var heading: List<Text> = ["Quantity", "Setting", "Scale (model/real)"]
   if experiment.quantities.any(quantity => quantity.real is not none) {
     heading += ["Real", "Model", "Unit"]
@@ -80,7 +80,10 @@ fn settings(experiment: Experiment, trial: Trial, model: Model, ranges: Ranges) 
   var rows: List<List<Text>> = [heading]
   for at, quantity in experiment.quantities {
     is_limited = ranges.quantities[at] is not none
-    rows.push(settings_row(quantity, model.scales[at], is_free: model.free.has(at), is_limited))
+    end = met.first_where(goal => goal.at == at)?.end
+    rows.push(
+      settings_row(quantity, model.scales[at], end, is_free: model.free.has(at), is_limited)
+    )
   }
 
   var text = unicode.format_table(rows, [])
@@ -89,7 +92,12 @@ fn settings(experiment: Experiment, trial: Trial, model: Model, ranges: Ranges) 
     text += "{combination.name} is dropped, and scales by {distortion}.\n"
   }
 
-  text + warning(trial.to_warn_about(model)) + ranges_text(experiment, trial, ranges)
+  text += warning(trial.to_warn_about(model)) + ranges_text(experiment, trial, ranges)
+  for goal in unmet.sorted_by(each => each.at) {
+    text += "Note: --{goal.end.name} {experiment.quantities[goal.at].name} has no effect here.\n"
+  }
+
+  text
 }
 
 fn warning(chosen: [Combination]) -> Text {
@@ -101,9 +109,22 @@ fn warning(chosen: [Combination]) -> Text {
     """
 }
 
-fn settings_row(quantity: Quantity, factor: Scale, is_free: Bool, is_limited: Bool) -> List<Text> {
+fn settings_row(
+  quantity: Quantity,
+  factor: Scale,
+  end: End?,
+  is_free: Bool,
+  is_limited: Bool,
+) -> List<Text> {
   freedom = if is_limited { "limited" } else { "any" }
-  source = if is_free { "free" } else if quantity.given is none { "solved" } else { "given" }
+  source = if is_free {
+    "free"
+  } else if quantity.given is none {
+    end?.name else "solved"
+  } else {
+    "given"
+  }
+
   row: List<Text> = [quantity.name, source, if is_free { freedom } else { display.both(factor) }]
   real = quantity.real else return row
   in_model = if is_free { freedom } else { display.brief(real.value.times(factor)) }

@@ -5,6 +5,7 @@ import ./experiment {
   Dimension, Experiment, Mistake, OwnCombination, Quantity, dimensions_of, has_no_units,
 }
 import ./gauge { Gauge }
+import ./goal { Goal, meet_goals }
 import ./limit { Limit, keeps_limits }
 import ./model { Model, Setup, all_match, keeps_givens }
 import ./reach { Range, Shortfall, can_keep }
@@ -27,8 +28,11 @@ pub spec fn vectors_of(all: [Combination]) -> List<Vector> { all.map(each => eac
 // There's an item for each quantity, and one for each combination that's dropped.
 pub data Ranges { quantities: List<Range?>, dropped: List<Range?> }
 
+// What a table shows. A goal is unmet if its quantity has no such end there.
+pub data Settings { model: Model, ranges: Ranges, met: List<Goal>, unmet: List<Goal> }
+
 // The combinations in a conflict or a shortfall are positions in its trial's `required`.
-pub type Outcome = similar(Model, Ranges) | not_similar(List<Conflict>) | out_of_reach(Shortfall)
+pub type Outcome = similar(Settings) | not_similar(List<Conflict>) | out_of_reach(Shortfall)
 
 pub data Trial { required: List<Combination>, dropped: List<Combination>, outcome: Outcome }
 
@@ -183,7 +187,7 @@ pub spec fn is_sound(
   trial.required == all.filter(each => not dropped_names.has(each.name))
     and trial.dropped == all.filter(each => dropped_names.has(each.name))
     and match trial.outcome {
-      :similar(solved, _) => is_similar(solved.scales, givens, all, dropped_names)
+      :similar(settings) => is_similar(settings.model.scales, givens, all, dropped_names)
         and is_in_reach(givens, limits, all, dropped_names)
       :out_of_reach(shortfall) => is_in_reach(givens, [], all, dropped_names)
         and not is_in_reach(givens, limits, all, dropped_names)
@@ -219,7 +223,10 @@ pub fn run_trial(setup: Setup, all: [Combination], dropped_names: [Text]) -> Tri
 fn apply_limits(setup: Setup, solved: Model, dropped: [Combination]) -> Outcome {
   proved require keeps_givens(solved.scales, setup.givens)
   claim match result {
-    :similar(same, _) => same == solved and can_keep(setup.limits, setup.givens, solved.required)
+    :similar(settings) => settings.model.required == solved.required
+      and keeps_givens(settings.model.scales, setup.givens)
+      and (not setup.goals.is_empty() or settings.model == solved)
+      and can_keep(setup.limits, setup.givens, solved.required)
     :out_of_reach(shortfall) => shortfall.cant_hold(setup.givens, solved.required)
       and every missed in shortfall.limits { setup.limits.has(missed.limit) }
     :not_similar(_) => false
@@ -227,18 +234,23 @@ fn apply_limits(setup: Setup, solved: Model, dropped: [Combination]) -> Outcome 
 
   if setup.limits.is_empty() {
     no_ranges = Ranges { quantities: solved.scales.map(_ => none), dropped: dropped.map(_ => none) }
-    return :similar(solved, no_ranges)
+    return :similar(Settings { model: solved, ranges: no_ranges, met: [], unmet: setup.goals })
   }
 
   var region = reach.within_limits(setup, solved) catch shortfall {
     return :out_of_reach(shortfall)
   }
 
-  distortions = dropped.map(each => scale.product(solved.scales, each.exponents))
-  :similar(solved, Ranges {
-    quantities: solved.scales.map(each => reach.range_of(each, edit region)),
+  var settled = copy solved
+  met = meet_goals(setup, edit settled, edit region)
+  distortions = dropped.map(each => scale.product(settled.scales, each.exponents))
+  ranges = Ranges {
+    quantities: settled.scales.map(each => reach.range_of(each, edit region)),
     dropped: distortions.map(each => reach.range_of(each, edit region)),
-  })
+  }
+
+  unmet = setup.goals.filter(each => not met.has(each))
+  :similar(Settings { model: settled, ranges, met, unmet })
 }
 
 // Returns the required combinations that the program chose, if another choice could give other
@@ -285,7 +297,7 @@ pub fn alternatives(setup: Setup, all: [Combination], trial: Trial) -> List<Alte
   }
 
   in_the_way = match trial.outcome {
-    :similar(_, _) => return []
+    :similar(_) => return []
     :not_similar(found) => found.flat_map(conflict => conflict.members())
     :out_of_reach(shortfall) => shortfall.combinations
   }
