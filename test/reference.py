@@ -425,8 +425,8 @@ def check_conflicts(section, required, givens):
     return conflicts
 
 
-def run(experiment, dropped):
-    arguments = [word for name in dropped for word in ["--drop", name]]
+def run(experiment, dropped, options=()):
+    arguments = [*(word for name in dropped for word in ["--drop", name]), *options]
     text = "\n".join(experiment.lines)
     return subprocess.run([os.environ["PROGRAM"], "-", *arguments], input=text, capture_output=True, text=True)
 

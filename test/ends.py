@@ -1,0 +1,103 @@
+#!/usr/bin/env python3
+"""Checks --max and --min on random experiments.
+
+The ends are worked out by reference.py's arithmetic. Each table has to be the one that $PROGRAM
+prints when they're given on `scale` lines, and the rest of the report has to stay as it is.
+"""
+import random
+import re
+from collections import Counter
+from concurrent.futures import ProcessPoolExecutor
+from dataclasses import replace
+
+from reference import Limit, can_match, check_listing, draw_experiment, range_of, read, refusal, run, without, write
+
+
+def end_of(name, end, required, experiment, givens):
+    """Returns None if the quantity is given, needs no free setting, or is unbounded that way."""
+    unheard_of = Counter({11: 1})  # No given has this prime, so only a free setting could bring it in.
+    if name in givens or not can_match(required, givens | {name: unheard_of}):
+        return None
+    least, most = range_of(Counter({name: 1}), Counter(), required, experiment.limits, givens)
+    return most if end == "max" else least
+
+
+def ends_for(options, required, experiment, seen):
+    """Each turn goes to the first option that has an end within what the earlier turns left."""
+    found = {}
+    while True:
+        for name, end in options.items():
+            if (scale := end_of(name, end, required, experiment, experiment.givens | found)) is not None:
+                break
+        else:
+            return found
+        alone = end_of(name, end, required, experiment, experiment.givens)
+        seen["an end of its own" if alone == scale else "a new end" if alone is None else "a nearer end"] += 1
+        found[name] = scale
+
+
+def pieces_of(lines):
+    """A long product is read for its value, since its form depends on how a `scale` line is typed."""
+    between = r"  +| ~ | [<>]= | is dropped, and scales by | \[|\.$"
+    return [[read(piece) if "^" in piece else piece for piece in re.split(between, line)] for line in lines]
+
+
+def check_table(section, experiment, combinations, dropped, options, seen):
+    found = ends_for(options, without(combinations, dropped).values(), experiment, seen)
+    lines = experiment.lines + [f"scale {name} = {write(scale)}" for name, scale in found.items()]
+    expected = run(replace(experiment, lines=lines), dropped).stdout.split("\n\n")[1]
+    for name in found:
+        expected = re.sub(rf"^(  {name} +)given", rf"\1{options[name]}  ", expected, flags=re.M)
+        assert read(re.search(rf"^  {name} +m..  +(.*?)( ~ |  |$)", section, re.M)[1]) == found[name]
+
+    listed = [line.split()[1] for line in experiment.lines if line.startswith("quantity")]
+    notes = [f"  Note: --{options[name]} {name} has no effect here." for name in listed if name in options.keys() - found]
+    seen["a note"] += len(notes)
+    assert pieces_of(section.splitlines()[1:]) == pieces_of(expected.splitlines()[1:] + notes)
+
+
+def check(seed, seen):
+    rng = random.Random(seed)
+    experiment = draw_experiment(rng, has_limits=True)
+    if refusal(experiment):
+        return
+
+    # Ends seldom compete unless several quantities are bounded.
+    for name in rng.sample(list(experiment.units), rng.choice([0, 4])):
+        for symbol, sign, bound in [("<=", 1, "300"), (">=", -1, "1/200")]:
+            experiment.limits.append(Limit("", Counter({name: 1}), sign, read(bound), Counter()))
+            experiment.lines.append(f"limit scale({name}) {symbol} {bound}")
+
+    combinations = check_listing(run(experiment, []).stdout.split("\n\n")[0], experiment)
+    dropped = rng.sample(list(combinations), min(len(combinations), rng.choice([0, 0, 1, 2])))
+    names = rng.sample(list(experiment.units), rng.randint(1, len(experiment.units)))
+    options = {name: rng.choice(["max", "min"]) for name in names}
+    plain = run(experiment, dropped)
+    result = run(experiment, dropped, [word for name, end in options.items() for word in [f"--{end}", name]])
+    assert (result.returncode, result.stderr) == (plain.returncode, "")
+    for section, before in zip(result.stdout.split("\n\n"), plain.stdout.split("\n\n"), strict=True):
+        heading = before.splitlines()[0]
+        if "\n  Quantity  " not in before:
+            assert section == before
+            continue
+        further = re.findall(r"Dropping (\w+)", heading)
+        seen["a drop's table" if further else "the verdict's table"] += 1
+        assert section.startswith(heading + "\n")
+        check_table(section, experiment, combinations, dropped + further, options, seen)
+
+
+def kinds_checked(seed):
+    seen = Counter()
+    try:
+        check(seed, seen)
+    except Exception as error:
+        raise AssertionError(f"seed {seed} failed") from error
+    return seen
+
+
+if __name__ == "__main__":
+    with ProcessPoolExecutor(4) as pool:
+        total = sum(pool.map(kinds_checked, range(400)), Counter())
+
+    # Every kind of table and end came up often enough to have been tested.
+    assert len(total) == 6 and min(total.values()) > 10, total
