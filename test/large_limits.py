@@ -16,7 +16,7 @@ def product(bases, exponents):
     return " * ".join(f"{base}^{exponent}" for base, exponent in zip(bases, exponents) if exponent)
 
 
-def report(required, room):
+def report(required, room, ends=(), seconds=15):
     """The limits are `room` away from a hidden model, which matches all that's required but C0."""
     rng = random.Random(required)
     hidden = [NEAR_ONE, "1"] + [f"{rng.uniform(0.5, 2):.15f}" for _ in range(9)] * 2
@@ -35,8 +35,8 @@ def report(required, room):
         sign, operator = rng.choice([("<=", "*"), (">=", "/")])
         lines.append(f"limit scale({name}) {sign} {value} {operator} {room}")
 
-    command = [os.environ["PROGRAM"], "-", *(word for name in dropped for word in ["--drop", name])]
-    result = subprocess.run(command, input="\n".join(lines), capture_output=True, text=True, timeout=15)
+    command = [os.environ["PROGRAM"], "-", *(word for name in dropped for word in ["--drop", name]), *ends]
+    result = subprocess.run(command, input="\n".join(lines), capture_output=True, text=True, timeout=seconds)
     assert (result.returncode, result.stderr) == (1, "")
     return result.stdout
 
@@ -47,3 +47,10 @@ for required in [4, 7, 10]:
     # Floats can't tell these two apart: limits that nearly meet at one point, and ones that do.
     assert report(required, "1." + "0" * 29 + "1").count("Within the limits") == required
     assert report(required, "1").count("Within the limits") == 1
+
+# With an option for every quantity, each table's free settings are settled one after another.
+ENDS = [word for at, name in enumerate(NAMES) for word in ["--min" if at % 3 else "--max", name]]
+for room in ["1e9", "1." + "0" * 29 + "1"]:
+    settled = report(7, room, ENDS, seconds=60)
+    assert settled.count("would allow") == 7 and " free " not in settled
+    assert settled.count(" max ") + settled.count(" min ") == 7 * 13 and settled.count("Note: --") == 7 * 7
