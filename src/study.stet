@@ -5,7 +5,7 @@ import ./experiment {
   Dimension, Experiment, Mistake, OwnCombination, Quantity, dimensions_of, has_no_units,
 }
 import ./gauge { Gauge }
-import ./goal { Goal, meet_goals }
+import ./goal { Goal, agree_at, can_have, meet_goals }
 import ./limit { Limit, keeps_limits }
 import ./model { Model, Setup, all_match, keeps_givens }
 import ./reach { Range, Shortfall, can_keep }
@@ -189,6 +189,11 @@ pub spec fn is_sound(
     and match trial.outcome {
       :similar(settings) => is_similar(settings.model.scales, givens, all, dropped_names)
         and is_in_reach(givens, limits, all, dropped_names)
+        and any scales: List<Scale> {
+          is_similar(scales, givens, all, dropped_names)
+            and keeps_limits(scales, limits)
+            and agree_at(settings.met, scales, settings.model.scales)
+        }
       :out_of_reach(shortfall) => is_in_reach(givens, [], all, dropped_names)
         and not is_in_reach(givens, limits, all, dropped_names)
         and shortfall.cant_hold(givens, vectors_of(trial.required))
@@ -227,6 +232,7 @@ fn apply_limits(setup: Setup, solved: Model, dropped: [Combination]) -> Outcome 
       and keeps_givens(settings.model.scales, setup.givens)
       and (not setup.goals.is_empty() or settings.model == solved)
       and can_keep(setup.limits, setup.givens, solved.required)
+      and can_have(settings.met, settings.model, setup)
     :out_of_reach(shortfall) => shortfall.cant_hold(setup.givens, solved.required)
       and every missed in shortfall.limits { setup.limits.has(missed.limit) }
     :not_similar(_) => false
