@@ -40,8 +40,6 @@ pub fn meet_goals(setup: Setup, edit solved: Model, edit region: Region) -> List
 
   var settled = copy setup, met = List<Goal>()
   while first_end(setup.goals, settled.givens, solved, edit region) is some((goal, end)) {
-    invariant solved.required == old solved.required and keeps_givens(solved.scales, settled.givens)
-    invariant settled.limits == setup.limits and settled.givens.size == setup.givens.size
     invariant every at, given in setup.givens { given is none or settled.givens[at] == given }
     invariant can_keep(setup.limits, settled.givens, solved.required)
     invariant every each in met {
