@@ -46,7 +46,8 @@ Its report begins:
       sound      given    1
       Re is dropped, and scales by 1/4 ~ 0.25.
 
-`--drop NAME` stops requiring a combination, and can be repeated. A file of `-` is standard input.
+`--drop NAME` stops requiring a combination. `--max NAME` and `--min NAME` put a quantity at an end of
+its range. Each can be repeated. A file of `-` is standard input.
 The exit code is 1 for a conflict or a model that's out of reach, 2 for bad input, 3 if the output
 was lost, and otherwise 0.
 
@@ -117,6 +118,31 @@ But a number of 1,000 digits with an exponent as long can take seconds. At 5,000
 minutes. An end of a range, or a bound that a limit would have to be, is written in its exact form if
 it's above 1e300 or below 1e-300.
 
+## The end of a range
+
+`--max NAME` puts a quantity at the top of its range, and `--min NAME` at the bottom. It may be free,
+or depend on a free setting. With the three limits above and only `same viscosity` given,
+`--max chord --min density` has these rows:
+
+    lift       solved   9/14 ~ 0.642857     24000  15428.6  N
+    speed      solved   9/7 ~ 1.28571       70     90       m/s
+    chord      max      1/2 ~ 0.5           1.6    0.8      m
+    density    min      14/9 ~ 1.55556
+
+Each table, a drop's too, is the one that you'd get by giving those exact scales on `scale` lines,
+though a long product may be written in another form. What's still free keeps its range, which may be
+narrower. Verdicts, conflicts, sets that can't hold and the exit code stay as they are.
+
+One end may rule out another, so **type the one that matters most first**. Each gets the end of the
+range that the earlier ones leave. One that's unbounded waits, in case a later one bounds it.
+
+An option does nothing to a table if its quantity is given, needs no free setting, or is unbounded
+that way. That includes a quantity that the other options have settled. The table then ends with:
+
+    Note: --min speed has no effect here.
+
+A name that isn't a quantity's, or that these options give twice, is refused.
+
 ## What a drop rests on
 
 What a drop allows depends on how the other combinations are written, and the program can't tell
@@ -171,9 +197,12 @@ Proved:
 - A table is offered only if some matching settings keep every limit. "Out of reach" is said only if
   some settings match and none of them do, and the set that's shown really can't hold. That goes for
   each further drop too. src/quotient.stet defines "at most" by multiplying the numbers out.
+- Some matching settings keep every limit with all of a table's `max` and `min` settings at their
+  scales together. The points above hold with those options too, so the verdict can't change.
 - Each combination is marked as your choice or the program's by the rule above. Those picked for a
   table's warning are all the required ones that the program chose, or none if every dropped one
-  scales by exactly 1, whatever you choose for the free settings.
+  scales by exactly 1, whatever you choose for the free settings. Those picked for a set that can't
+  hold are the ones in it that the program chose, or none if nothing is dropped.
 
 In those, "settings" are any that the program could hold: products of fractional powers of whole
 numbers and of unknowns.
@@ -183,15 +212,18 @@ Checked on every run:
   match. If it missed a model that exists, the program would crash rather than report a conflict.
 - Nor are the steps that look for settings within the limits. A proved check accepts either one
   such model or a set that can't hold, or else the program would crash.
-- Nor are the steps of the search for smaller combinations. A proved check accepts each of its finds
-  as unitless, or else the program would crash.
+- Each `max` or `min` scale goes through both of those checks, as if you had given it.
+- The steps of the search for smaller combinations aren't proved. A proved check accepts each of its
+  finds as unitless, or else the program would crash.
 
 Only tested:
 - Reading the file and the command line, which includes the scale that a `model` or `limit` line
   comes to.
 - Writing the report, which is the only place where a scale factor is rounded. That includes the
-  model's values, how far off a dropped combination is, and printing the warning under each table.
+  model's values, how far off a dropped combination is, and printing the warning under each table or set.
 - The ranges, and their rounding. That each value in one can be had is tested, and not proved.
+- That a `max` or `min` setting is at the very end of its range, the order in which those options are
+  taken, and which of them have no effect.
 - That an out-of-reach set needs all of its members, and what each of its limits would have to be.
 - That the program finishes without a crash, and that main exits with the verdict's code.
 - That names are distinct, which settings are left free, and why one of your combinations is refused.
@@ -202,5 +234,6 @@ Only tested:
 
 test/reference.py checks the printed reports of 1,200 random experiments with arithmetic of its own,
 and half of them have limits. It draws every kind of line, real values and `--drop`, and checks the
-rounded digits, the warnings and the ranges too. test/large_limits.py runs twenty quantities with
-thirty limits, which take about a second.
+rounded digits, the warnings and the ranges too. test/ends.py works out the ends for 400 more, and
+compares each table with the one that `scale` lines give. test/large_limits.py runs twenty quantities
+with thirty limits, which take about a second, or about four with `--max` or `--min` for every one.
