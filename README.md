@@ -175,60 +175,53 @@ Stokes then scales speed by 25 with no warning, and the drag coefficient would s
 
 ## What's proved and what's tested
 
-The proofs start from the experiment as it has been read, and stop at the results that the report is
-written from, and its exit code. They hold for numbers of any size, in every run that finishes.
+The proofs cover what happens between reading your input and writing the report. They hold for numbers
+of any size, in every run that finishes. The rules about tables, conflicts and limits also hold under
+each "Dropping ...", and with `--max` and `--min`.
 
 Proved:
-- Every combination that is found, or accepted from you, has exactly zero of every dimension, going
-  by the quantities' own powers, fractions included.
-- None of them can be built from the others, and every unitless product can be built from their
+- No combination can be built from the others, and every unitless product can be built from their
   powers and roots. Yours are kept as they were read.
-- Multiplying scale factors, dividing them and raising them to powers is exact, and one counts as 1
-  just when its value is 1. src/gauge.stet defines that value apart from the arithmetic, by how
-  often each prime and each free setting occurs in it.
-- A similar model keeps every scale that you gave, and each combination that you didn't drop scales
-  by exactly 1 in it, whatever you choose for the free settings.
-- Each conflict is a product of required combinations in which only given quantities are left. Its
-  scale is what those come to, which isn't 1, and no settings match all of its combinations.
-- The last two points also hold for what each further drop would allow, or wouldn't.
-- If you give any scale or limit, the verdict is a conflict just when no settings match all that is
-  required. With nothing dropped, that's just when none keep every unitless product the same, listed
-  or not. So favorites and your own combinations can't change that verdict.
-- A table is offered only if some matching settings keep every limit. "Out of reach" is said only if
-  some settings match and none of them do, and the set that's shown really can't hold. That goes for
-  each further drop too. src/quotient.stet defines "at most" by multiplying the numbers out.
-- Some matching settings keep every limit with all of a table's `max` and `min` settings at their
-  scales together. The points above hold with those options too, so the verdict can't change.
-- Each combination is marked as your choice or the program's by the rule above. Those picked for a
-  table's warning are all the required ones that the program chose, or none if every dropped one
-  scales by exactly 1, whatever you choose for the free settings. Those picked for a set that can't
-  hold are the ones in it that the program chose, or none if nothing is dropped.
+- Multiplying scales, dividing them and raising them to powers is exact. A scale counts as 1 just when
+  it's exactly 1.
+- A conflict is real: no settings match all of its combinations. The product that it shows has only
+  given quantities in it, and its scale is what those come to, which isn't 1.
+- Each combination counts as your choice or the program's as "What a drop rests on" says. The ones
+  that are picked for a warning, on a table or on a set that can't hold, follow those rules too.
 
-In those, "settings" are any that the program could hold: products of fractional powers of whole
-numbers and of unknowns.
+Checked on every run: the steps that find these answers aren't proved, but each answer has to pass a
+check that is. So a mistake in those steps would crash the program, and couldn't break these rules.
+- Every combination, yours too, has exactly zero of every dimension, even with fractional powers.
+- A table keeps every scale that you gave. Each combination that you didn't drop scales by exactly 1
+  in it, whatever you choose for the free settings.
+- The verdict is a conflict just when no settings match all that is required.
+- A table is offered only if some matching settings keep every limit, with all of the table's `max`
+  and `min` scales at once.
+- "Out of reach" is said only if some settings match, but none of those keep every limit. The set
+  that's shown really can't hold.
+- A verdict's exit code is 0 if some matching settings keep every limit, and otherwise 1.
+- `--max` and `--min` can't change the verdict. With nothing dropped, nor can your favorites, or which
+  combinations you name.
 
-Checked on every run:
-- The solver's steps aren't proved. Its settings are accepted only after a proved check that they
-  match. If it missed a model that exists, the program would crash rather than report a conflict.
-- Nor are the steps that look for settings within the limits. A proved check accepts either one
-  such model or a set that can't hold, or else the program would crash.
-- Each `max` or `min` scale goes through both of those checks, as if you had given it.
-- The steps of the search for smaller combinations aren't proved. A proved check accepts each of its
-  finds as unitless, or else the program would crash.
+In those rules, "settings" are any that the program could hold: products of fractional powers of whole
+numbers and of unknowns. What a scale is worth, and what "at most" means, are defined apart from the
+program's arithmetic, in src/gauge.stet and src/quotient.stet.
 
 Only tested:
 - Reading the file and the command line, which includes the scale that a `model` or `limit` line
   comes to.
-- Writing the report, which is the only place where a scale factor is rounded. That includes the
-  model's values, how far off a dropped combination is, and printing the warning under each table or set.
-- The ranges, and their rounding. That each value in one can be had is tested, and not proved.
-- That a `max` or `min` setting is at the very end of its range, the order in which those options are
-  taken, and which of them have no effect.
-- That an out-of-reach set needs all of its members, and what each of its limits would have to be.
-- That the program finishes without a crash, and that main exits with the verdict's code.
-- That names are distinct, which settings are left free, and why one of your combinations is refused.
-- That a conflict needs all of its members, that every single drop that would do is offered, and the
-  advice on what else has to go.
+- Writing the report, which is the only place where a scale is rounded. That includes the model's
+  values, how far off a dropped combination is, and printing each warning.
+- Which settings are left free, and that a table's `solved` values keep the limits. The rule above
+  says only that some matching settings do.
+- The ranges and their rounding, and so that you can have each value in a range.
+- That a `max` or `min` setting is exactly at the end of its range, the order in which those options
+  are taken, and which of them have no effect.
+- That a conflict, or a set that can't hold, needs all of its members, and what each limit in a set
+  would have to be.
+- That every single drop that would be enough is offered, and the advice on what else has to go.
+- That the program finishes without a crash, and exits with the code that it worked out.
+- That names are distinct, and why one of your combinations is refused.
 - That the exponents are as small as they can be, if the quantities' powers are whole and from -4
   to 4. With other powers the search may be cut short, and then a much smaller set may exist.
 
