@@ -59,3 +59,56 @@ Each of these follows the written rules, but could mislead. The first three begi
 README.md names two more gaps, which I could only reach with made-up input. With powers such as
 `M^-8 L^7 T^-6`, the search missed `a b / (c d e)`. Comparing a 5,000-digit number, raised to a power
 as long, with a limit took 189 s.
+
+## 2027-01-07, at e69e416
+**No bug found in the program,** but one sentence of README.md says too much (1 below). I looked
+where the review above didn't:
+- 6,000 seeds of test/reference.py with measured numbers, such as 9.80665, 1.789e-5 and 1.0000000001.
+  Its own numbers have no prime above 7.
+- 1,000 physical experiments, with the report typed back in: its combinations, 673 solved scales, 1,646
+  ends of ranges, and 550 bounds that a limit "would have to be". All held, and shuffling the lines
+  changed no verdict.
+- The same 1,000 against builds of 623802c, 4598c60 and 751160a, for rules 9, 12 and 14 in NOTES.md.
+  Only the warnings that the tickets asked for differ.
+- 20,000 files with stray characters, control codes or huge exponents put in. None crashed or hung.
+- 2,000 sets of six quantities with favorites, and about half with a combination of my own, against
+  a brute-force search. None could be made smaller, or use better favorites.
+- 200 experiments with over twenty quantities, powers of up to 15 decimal places, 17-digit values,
+  thirty limits and four ends. The slowest took 1.4 s.
+- Options before the file, keywords as names, wide letters, and escape codes in units.
+
+### For the owner to decide
+1. **The warning misses a second case, in which the order of the lines decides the model.** README.md
+   says that it "misses one case", which needs a combination of your own. This file has none:
+
+       quantity current L/T
+       quantity wind L/T
+       quantity length L = 150 [m]
+       quantity gravity L T^-2
+       prefer length gravity
+       same gravity
+       scale current = 1/5
+       scale wind = 1/2
+
+   Dropping Pi1, the ratio of the two speeds, allows a model of 6 m. Swap the first two lines, and the
+   same drop allows 37.5 m. Neither table has a warning. The program keeps the Froude number of
+   whichever speed is listed first, and by your rule either counts as your choice. So the output is as
+   the rule says. Should it warn when a dropped combination is the program's choice? If not, README.md
+   and rule 8 in NOTES.md should name this case too.
+2. **`M/L*T` is read as `M T / L` with no word,** though `M/L T` is refused as ambiguous. That's the
+   usual order of operations, and a test asks for it, but viscosity is often written kg/m*s:
+
+       quantity speed L/T = 70 [m/s]
+       quantity chord L = 1.6 [m]
+       quantity density M/L^3
+       quantity viscosity M/L*T
+       scale chord = 1/4
+       same density viscosity
+
+   This is "Similar" at 1.09375 m/s, where the Reynolds number needs 280 m/s.
+3. **One stray space gets a root past the refusal.** `20^1/2` is refused, but `20^1/ 2` and `20^1 /2`
+   are both 10. That's just what your ticket asked for.
+4. **A decimal power can make a near miss look large.** Take `depth L`, `g L/T^2` and Manning's
+   `n T L^-0.333`, with scales of 1/64, 1 and 1/2. Then n is 0.14% from a match, but the conflict
+   says "scales it by 1/4", since its combination has `n^1000`. A combination of your own needs whole
+   exponents too, so the way around it is to write `L^(-1/3)`.
