@@ -974,6 +974,19 @@ test "a root without parentheses is refused" with scenarios {
   expect_run("-", input, refused(message))
 }
 
+test "a viscosity that's typed as M/L*T is refused" with scenarios {
+  input = """
+    quantity speed L/T = 70 [m/s]
+    quantity chord L = 1.6 [m]
+    quantity density M/L^3
+    quantity viscosity M/L*T
+    scale chord = 1/4
+    same density viscosity
+    """
+  message = "line 4: `a / b * c` could mean two things, so write `a / (b * c)` or `a * c / b`"
+  expect_run("-", input, refused(message))
+}
+
 test "a factor in parentheses multiplies what comes before it" with scenarios {
   input = """
     quantity speed L/T
