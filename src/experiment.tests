@@ -161,6 +161,52 @@ test "dimensions and combinations may be divided right after a power" {
     == "nothing"
 }
 
+table Joint    | text: Str | divides: Bool {
+  times        | "*"       | false
+  spaced_times | " * "     | false
+  space        | " "       | false
+  over         | "/"       | true
+  spaced_over  | " / "     | true
+}
+
+table Operand | text: Str {
+  mass        | "M"
+  area        | "L^2"
+  root        | "T^(-1/2)"
+  speed       | "(L/T)"
+  product     | "(L*T)"
+}
+
+// Some people read a product from left to right, and some put all that follows a `/` below the bar.
+test "dimensions are accepted just if both ways of reading them agree" (
+  drawn: List<(Joint, Operand)>,
+) {
+  (before, after) = each(("", ""), ("(", ")^2 * T"), ("T / (", ")"))
+  first = each("M", "1")
+  var typed = "{first}", in_turn = "{first}", below_bar = "{first}", is_below = false
+  for (joint, operand) in drawn.first_items(4) {
+    is_below = is_below or joint.divides
+    typed += joint.text + operand.text
+    in_turn += " * ({operand.text})^{if joint.divides { -1 } else { 1 }}"
+    below_bar += " * ({operand.text})^{if is_below { -1 } else { 1 }}"
+  }
+
+  line = "quantity x {before}{typed}{after}"
+  if in_turn == below_bar {
+    expect parse(line) == parse("quantity x {before}{in_turn}{after}")
+  } else {
+    expect mistake_in(line).contains("could mean two things")
+  }
+}
+
+test "combinations and numbers are read from left to right" {
+  names = "quantity a L\nquantity b L\nquantity c L\n"
+  expect parse(names + "combination A = a/b*c") == parse(names + "combination A = a c / b")
+  place = each(Place.all)
+  expect meaning_of("quantity length L\n{place.before}3/7*5{place.after}")
+    == meaning_of("quantity length L\n{place.before}(3/7)*5{place.after}")
+}
+
 test "a parenthesis doesn't multiply a number" {
   place = each(Place.all)
   number = each("2 (1/2)", "2(1/2)", "(2) (3)", "70 (m/s)")
