@@ -21,7 +21,8 @@
    which case that misses. After any drop, a set that can't hold carries it just if it lists
    combinations that the program chose, and it names just those.
 9. A file that was accepted before gets the same combinations, settings and exit code from the same
-   options, unless one of its numbers has the form `20^1/2`.
+   options, unless one of its numbers has the form `20^1/2`, or a quantity's dimensions have a `*`
+   after a `/` in the same product.
 10. A table is offered only if some matching settings keep every limit exactly, and "out of reach"
     is said only if none do. A value exactly on its limit is within it.
 11. Every value in a range, as it's shown, can be had in settings that match and keep every limit.

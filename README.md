@@ -68,7 +68,9 @@ Lines may come in any order, and `#` starts a comment. Only `quantity` lines are
 | `limit scale(Re) >= 1/2` | A bound on the scale of a quantity, or of a combination that you named, dropped or not. |
 
 In dimensions and combinations, a name or a factor in parentheses multiplies what comes before it,
-as in `M (L T)^-1`.
+as in `M (L T)^-1`. In dimensions, `M/L*T` is refused as `M/L T` is, since it could mean two things.
+Write `M/(L*T)` or `M/L/T` for a viscosity, and `M*T/L` or `(M/L)*T` for the other meaning. In
+combinations and numbers, `a/b*c` is `(a/b)*c`.
 
 Numbers are exact and above zero: `0.25`, `1:4`, `1.8e-5`, `(1/20)^(1/2)`. A power may be a fraction,
 as in `L^(-1/3)`, and needs those parentheses. The number `20^5/2` is refused, so write `20^(5/2)`

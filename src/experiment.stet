@@ -181,7 +181,7 @@ fn read_powers(edit input: Scanner) -> List<Ratio> {
   }
 
   var powers = List.filled(Dimension.all.size, Ratio.from_int(0))
-  for factor in formula.read(edit input, :names) {
+  for factor in formula.read(edit input, :dimensions) {
     :name(symbol) = factor.base
       else fail input.error("dimensions can't have a number in them: write a root as L^(1/2)")
     at = Dimension.all.find_where(dimension => dimension.symbol == symbol)
@@ -197,7 +197,7 @@ fn Experiment.read_combination(edit self, edit input: Scanner, line: Int) {
   @check_is_new(name, input)
   input.expect_token("=")
   var exponents = List.filled(@quantities.size, Ratio.from_int(0))
-  for factor in formula.read(edit input, :names) {
+  for factor in formula.read(edit input, :combination) {
     :name(quantity) = factor.base else fail input.error("a combination can't have a number in it")
     at = @position_of(quantity) else fail input.error("no quantity is named {quantity}")
     exponents[at] = exponents[at].add(factor.exponent)

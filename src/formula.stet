@@ -10,8 +10,8 @@ pub type Base = name(Text) | number(Positive)
 pub type Positive = Integer where it.sign() > 0
 pub data Factor { base: Base, exponent: Ratio }
 
-// What a product should be made of. Dimensions and combinations have names.
-pub type Kind = names | numbers
+// What a product stands for, which decides the forms that it may take.
+pub type Kind = dimensions | combination | numbers
 
 const digits = ascii_set("0123456789")
 
@@ -46,12 +46,16 @@ fn read_product(edit input: Scanner, kind: Kind) -> List<Factor> {
     if is_ratio and input.skip_to_token() is some('*' | '/' | ':') {
       fail input.error("`a : b / c` could mean two things, so put what follows `:` in parentheses")
     } else if input.eat_token("*") {
+      if is_divisor and kind is :dimensions {
+        fail input.error("`a / b * c` could mean two things, so write `a / (b * c)` or `a * c / b`")
+      }
+
       is_divisor = false
     } else if input.eat_token("/") {
       is_divisor = true
     } else if input.eat_token(":") {
       (is_divisor, is_ratio) = (true, true)
-    } else if not (is_at_name(edit input) or (kind is :names and input.peek() == '(')) {
+    } else if not (is_at_name(edit input) or (kind is not :numbers and input.peek() == '(')) {
       return factors
     } else if is_divisor and factors.any(factor => factor.base is :name(_)) {
       fail input.error("`a / b c` could mean two things, so write `a / (b c)` or `a c / b`")

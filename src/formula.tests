@@ -1,6 +1,6 @@
 import scan
 
-fn read_all(text: Str, kind: Kind = :names) -> List<Factor> {
+fn read_all(text: Str, kind: Kind = :combination) -> List<Factor> {
   var input = scan.new(text)
   factors = read(edit input, kind)
   input.expect_end()
@@ -8,7 +8,7 @@ fn read_all(text: Str, kind: Kind = :names) -> List<Factor> {
 }
 
 // Returns the formula as it's written back, or why it was refused.
-fn rewritten(text: Str, kind: Kind = :names) -> Text {
+fn rewritten(text: Str, kind: Kind = :combination) -> Text {
   write(read_all(text, kind) catch e { return e.message })
 }
 

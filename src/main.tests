@@ -987,6 +987,33 @@ test "a viscosity that's typed as M/L*T is refused" with scenarios {
   expect_run("-", input, refused(message))
 }
 
+test "other products with a / and a *, and commas outside numbers, are accepted" with scenarios {
+  input = """
+    quantity speed L/T = 70 [m/s]
+    quantity chord L = 1.6 [m, at 0,7 of the span]
+    quantity rho1 (M/L)*L^-2  # 1,225 kg/m*m*m
+    quantity mu1 M/L/T
+    quantity lift M*L/(T*T) = 48/2*10^3 [kg/s^2*m]
+    combination Re = rho1/mu1*speed*chord
+    prefer speed,chord,rho1
+    scale chord = 1/8*2
+    same rho1,mu1
+    """
+  expect_run("-", input, printed("""
+    Unitless combinations:
+      Re = speed * chord * rho1 / mu1
+      Pi1 = speed^2 * chord^2 * rho1 / lift
+
+    Similar: with these settings, every required combination matches.
+      Quantity  Setting  Scale (model/real)  Real   Model  Unit
+      speed     solved   4                   70     280    m/s
+      chord     given    1/4 ~ 0.25          1.6    0.4    m, at 0,7 of the span
+      rho1      given    1
+      mu1       given    1
+      lift      solved   1                   24000  24000  kg/s^2*m
+    """))
+}
+
 test "a factor in parentheses multiplies what comes before it" with scenarios {
   input = """
     quantity speed L/T
