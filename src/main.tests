@@ -344,6 +344,88 @@ test "there's no warning if the favorites settle what stays" with scenarios {
     """))
 }
 
+const ship_with_froude_drag = """
+  {towed_ship}combination Re = speed length density / viscosity
+  combination Fr = speed^2 / (gravity length)
+  model drag = 30.72
+  """
+
+test "a conflict after --drop gets the warning if the program chose some of it" with scenarios {
+  expected = """
+    Unitless combinations:
+      Re = speed * length * density / viscosity
+      Fr = speed^2 / (length * gravity)
+      Pi1 = drag / (speed * length * viscosity)
+
+    Not similar: the required combinations can't all match.
+      Fr and Pi1 can't match together:
+        Fr * Pi1^2 = drag^2 / (length^3 * viscosity^2 * gravity)
+        This has to scale by 1, but what is given scales it by 1/15625 ~ 6.4e-05.
+      Warning: the program chose Pi1, and another choice could give other settings.
+      Name the combinations that you mean to keep.
+
+    Dropping Fr would allow:
+      Quantity   Setting  Scale (model/real)  Real    Model  Unit
+      drag       given    1/15625 ~ 6.4e-05   480000  30.72  N
+      speed      solved   1/625 ~ 0.0016      10      0.016  m/s
+      length     given    1/25 ~ 0.04         150     6      m
+      density    given    1
+      viscosity  given    1
+      gravity    given    1
+      Re is dropped, and scales by 1/15625 ~ 6.4e-05.
+      Fr is dropped, and scales by 1/15625 ~ 6.4e-05.
+      Warning: the program chose Pi1, and another choice could give other settings.
+      Name the combinations that you mean to keep.
+
+    Dropping Pi1 would allow:
+      Quantity   Setting  Scale (model/real)  Real    Model  Unit
+      drag       given    1/15625 ~ 6.4e-05   480000  30.72  N
+      speed      solved   1/5 ~ 0.2           10      2      m/s
+      length     given    1/25 ~ 0.04         150     6      m
+      density    given    1
+      viscosity  given    1
+      gravity    given    1
+      Re is dropped, and scales by 1/125 ~ 0.008.
+      Pi1 is dropped, and scales by 1/125 ~ 0.008.
+    """
+  expect_run("- --drop Re", ship_with_froude_drag, printed(expected, exit_code: 1))
+}
+
+test "a drop that isn't enough gets the warning if the program chose some of its conflicts"
+    with scenarios {
+  expected = """
+    Unitless combinations:
+      Re = speed * length * density / viscosity
+      Fr = speed^2 / (length * gravity)
+      Pi1 = drag / (speed * length * viscosity)
+
+    Not similar: the required combinations can't all match.
+      Re and Fr can't match together:
+        Re^2 / Fr = length^3 * density^2 * gravity / viscosity^2
+        This has to scale by 1, but what is given scales it by 1/15625 ~ 6.4e-05.
+      Re and Pi1 can't match together:
+        Re * Pi1 = drag * density / viscosity^2
+        This has to scale by 1, but what is given scales it by 1/15625 ~ 6.4e-05.
+
+    Dropping Re isn't enough:
+      Fr and Pi1 can't match together.
+      It would be if Pi1 went too.
+      Warning: the program chose Pi1, and another choice could give other settings.
+      Name the combinations that you mean to keep.
+
+    Dropping Fr isn't enough:
+      Re and Pi1 can't match together.
+      It would be if Pi1 went too.
+      Warning: the program chose Pi1, and another choice could give other settings.
+      Name the combinations that you mean to keep.
+
+    Dropping Pi1 isn't enough:
+      Re and Fr can't match together.
+      It would be if Fr went too.
+    """
+  expect_run("-", ship_with_froude_drag, printed(expected, exit_code: 1))
+}
+
 const named_wing = """
   quantity lift M L T^-2 = 24000 [N]
   quantity speed L / T = 70 [m/s]
