@@ -425,6 +425,18 @@ def check_conflicts(section, required, givens):
     return conflicts
 
 
+def check_warning_on_conflicts(section, conflicts, experiment, required, is_after_drop):
+    """Returns the section without its warning, which has to come last."""
+    members = {name: each for name, each in required.items() if any(name in names for names in conflicts)}
+    warning = warning_about(members, experiment) if is_after_drop else []
+    if is_after_drop:
+        seen["conflicts with a warning" if warning else "conflicts of the engineer's choice"] += 1
+    lines = section.splitlines()
+    rest = list(takewhile(lambda line: not line.startswith("  Warning"), lines))
+    assert lines[len(rest) :] == warning
+    return "\n".join(rest)
+
+
 def run(experiment, dropped, options=()):
     arguments = [*(word for name in dropped for word in ["--drop", name]), *options]
     text = "\n".join(experiment.lines)
@@ -481,6 +493,7 @@ def check_trial(experiment, combinations, dropped, result):
         seen["conflict after a drop" if dropped else "conflict"] += 1
         assert verdict.startswith("Not similar")
         conflicts = check_conflicts(verdict, required, givens)
+        check_warning_on_conflicts(verdict, conflicts, experiment, required, is_after_drop=bool(dropped))
         products = re.findall(r"    (.*) = (.*)\n.* scales it by (.*)\.", verdict)
         for names, (left, right, scale) in zip(conflicts, products, strict=True):
             assert set(read(left)) == set(names) and substitute(read(left), required) == read(right)
@@ -497,8 +510,9 @@ def check_trial(experiment, combinations, dropped, result):
             assert is_enough([name])
             check_out_of_reach(section, experiment, without(required, [name]), is_after_drop=True)
         else:
-            check_conflicts(section, without(required, [name]), givens)
-            further = names_in(re.search(rf"It would be if (.*) went too{proviso}\.$", section)[1])
+            conflicts = check_conflicts(section, without(required, [name]), givens)
+            advice = check_warning_on_conflicts(section, conflicts, experiment, required, is_after_drop=True)
+            further = names_in(re.search(rf"It would be if (.*) went too{proviso}\.$", advice)[1])
             assert is_enough([name] + further)
             assert not any(is_enough({name, *further} - {kept}) for kept in further)
     assert allowed == [name for name in required if is_in_reach([name])]
@@ -541,4 +555,4 @@ if __name__ == "__main__":
         total = sum(pool.map(kinds_checked, range(1200)), Counter())
 
     # Every kind of line, setting, verdict, range, warning and refusal came up often enough to have been tested.
-    assert len(total) == 30 and min(total.values()) > 20, total
+    assert len(total) == 32 and min(total.values()) > 20, total
