@@ -18,8 +18,8 @@
 7. A conflict is reported only if no settings could match all of its combinations.
 8. After a drop that leaves the model distorted, settings that rest on a combination that I didn't
    choose always carry the warning, and no others do. README.md says what counts as my choice, and
-   which case that misses. After any drop, a set that can't hold carries it just if it lists
-   combinations that the program chose, and it names just those.
+   which case that misses. After any drop, a set that can't hold or a list of conflicts carries it
+   just if it has combinations that the program chose, and it names just those.
 9. A file that was accepted before gets the same combinations, settings and exit code from the same
    options, unless one of its numbers has the form `20^1/2`, or a quantity's dimensions have a `*`
    after a `/` in the same product.
@@ -27,10 +27,10 @@
     is said only if none do. A value exactly on its limit is within it.
 11. Every value in a range, as it's shown, can be had in settings that match and keep every limit.
 12. A file with no limit gets the same report and exit code from the same options as before there
-    were limits.
+    were limits, but for the warning on conflicts.
 13. A setting that's marked `max` or `min` has its exact value, and never a rounded one.
 14. Without `--max` or `--min`, every report and exit code is as before there were those options,
-    but for the warning on a set that can't hold.
+    but for the warning on conflicts and on a set that can't hold.
 
 ## Other rules
 - Favorites are the repeating variables: the exponents of the other quantities are kept small first,

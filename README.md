@@ -166,7 +166,9 @@ for each one under "Dropping ... would allow". The warning names every such requ
 and doesn't change the exit code.
 
 When anything is dropped, under "Dropping ..." or by `--drop`, a set that can't hold gets the warning
-too, if it lists combinations that are the program's choice. There the warning names just those.
+too, if it lists combinations that are the program's choice. So does a section that lists conflicts,
+which is the verdict under `--drop`, or a "Dropping ... isn't enough". There the warning comes last,
+and names just those combinations, once each, in the order of the list that the report begins with.
 
 The warning misses one case. If a combination of your own has two quantities that aren't favorites,
 either of two others may complete the set, and both count as your choice. Take drag, speed, length,

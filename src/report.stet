@@ -34,7 +34,8 @@ pub fn trial_section(experiment: Experiment, trial: Trial) -> Text {
     :similar(found) => "{verdict(trial)}\n{indented(settings(experiment, trial, found))}"
     :not_similar(conflicts) => {
       explanations = conflicts.map(conflict => explanation(experiment, trial, conflict))
-      "Not similar: the required combinations can't all match.\n{indented(explanations.join(""))}"
+      text = explanations.join("") + warning(trial.to_warn_about_in_the_way())
+      "Not similar: the required combinations can't all match.\n{indented(text)}"
     }
     :out_of_reach(shortfall) =>
       "Out of reach: no settings match within the limits.\n{indented(cant_hold(trial, shortfall))}"
@@ -52,7 +53,8 @@ pub fn alternative_section(experiment: Experiment, alternative: Alternative) -> 
       var text = "Dropping {alternative.name} isn't enough:\n"
       for conflict in conflicts { text += "  {summary(trial, conflict)}.\n" }
       proviso = if experiment.limits.is_empty() { "" } else { ", limits aside" }
-      text + "  It would be if {listed(trial.enough_to_drop())} went too{proviso}.\n"
+      text += "  It would be if {listed(trial.enough_to_drop())} went too{proviso}.\n"
+      text + indented(warning(trial.to_warn_about_in_the_way()))
     }
     :out_of_reach(shortfall) =>
       "Dropping {alternative.name} is out of reach:\n{indented(cant_hold(trial, shortfall))}"
@@ -203,7 +205,7 @@ fn cant_hold(trial: Trial, shortfall: Shortfall) -> Text {
     text += "  {missed.limit.text}, which would have to be {bound}\n"
   }
 
-  text + warning(trial.to_warn_about_in(shortfall))
+  text + warning(trial.to_warn_about_in_the_way())
 }
 
 fn names_of(combinations: [Combination]) -> List<Text> { combinations.map(each => each.name) }

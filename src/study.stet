@@ -272,18 +272,38 @@ pub fn Trial.to_warn_about(self, solved: Model) -> List<Combination> {
   @required.filter(each => each.is_programs_choice)
 }
 
-// Returns the shortfall's combinations that the program chose, if anything is dropped. With nothing
+// Whether a conflict or the shortfall has the required combination at this position.
+spec fn Outcome.blames(self, at: Int) -> Bool {
+  match self {
+    :similar(_) => false
+    :not_similar(found) => any conflict in found { entry(conflict.weights, at) != 0 }
+    :out_of_reach(shortfall) => shortfall.combinations.has(at)
+  }
+}
+
+// Returns the combinations that are in the trial's conflicts or its shortfall, in the list's order.
+fn Trial.in_the_way(self) -> List<Combination> {
+  positions = match @outcome {
+    :similar(_) => []
+    :not_similar(found) => found.flat_map(conflict => conflict.members())
+    :out_of_reach(shortfall) => shortfall.combinations
+  }
+
+  List.filled_by(@required.size, at => at).filter(at => positions.has(at)).map(at => @required[at])
+}
+
+// Returns the combinations in the way that the program chose, if anything is dropped. With nothing
 // dropped, every unitless product has to match, however the combinations are written.
-pub fn Trial.to_warn_about_in(self, shortfall: Shortfall) -> List<Combination> {
+pub fn Trial.to_warn_about_in_the_way(self) -> List<Combination> {
   claim every each: Combination {
     result.has(each)
       == (not @dropped.is_empty()
         and each.is_programs_choice
-        and any at in shortfall.combinations { @required[at] == each })
+        and any at, required in @required { required == each and @outcome.blames(at) })
   }
 
   if @dropped.is_empty() { return [] }
-  shortfall.combinations.map(at => @required[at]).filter(each => each.is_programs_choice)
+  @in_the_way().filter(each => each.is_programs_choice)
 }
 
 // What would happen if one more combination were dropped.
@@ -302,16 +322,12 @@ pub fn alternatives(setup: Setup, all: [Combination], trial: Trial) -> List<Alte
     )
   }
 
-  in_the_way = match trial.outcome {
-    :similar(_) => return []
-    :not_similar(found) => found.flat_map(conflict => conflict.members())
-    :out_of_reach(shortfall) => shortfall.combinations
-  }
-
   already_dropped = trial.dropped.map(each => each.name)
-  Set.of(in_the_way).keys().sorted().map(at => {
-    name = trial.required[at].name
-    Alternative { name, trial: run_trial(setup, all, copy already_dropped + [name]) }
+  trial.in_the_way().map(each => {
+    Alternative {
+      name: each.name,
+      trial: run_trial(setup, all, copy already_dropped + [each.name]),
+    }
   })
 }
 
