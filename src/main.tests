@@ -1012,6 +1012,59 @@ test "if two ends compete, the one that's typed first wins" with scenarios {
   })
 }
 
+const roomy_tunnel_with_sound = """
+  {roomy_tunnel}quantity sound L / T
+  combination Ma = speed / sound
+  """
+
+test "a setting gets a note if it has no such end without the other options" with scenarios {
+  expected = """
+    Unitless combinations:
+      Re = speed * chord * density / viscosity
+      Ma = speed / sound
+      Pi1 = lift / (speed^2 * chord^2 * density)
+
+    Similar apart from Re: with these settings, the rest match.
+      Quantity   Setting  Scale (model/real)  Real   Model    Unit
+      lift       max      81/49 ~ 1.65306     24000  39673.5  N
+      speed      min      9/7 ~ 1.28571       70     90       m/s
+      chord      free     limited             1.6    limited  m
+      density    solved   1 / scale(chord)^2
+      viscosity  given    1
+      sound      solved   9/7 ~ 1.28571
+      Re is dropped, and scales by 9/7 / scale(chord).
+      Within the limits, each taken alone:
+        0.8 <= chord <= 0.8 [m]
+        4 <= scale(density) <= 4
+        18/7 <= scale(Re) <= 18/7
+      Note: --min speed gives way to the other options.
+    """
+  expect_run("- --drop Re --min speed --max lift", roomy_tunnel_with_sound, printed(expected))
+}
+
+test "a setting gets a note if it's short of its end, among the other notes" with scenarios {
+  expected = """
+    Unitless combinations:
+      Re = speed * chord * density / viscosity
+      Ma = speed / sound
+      Pi1 = lift / (speed^2 * chord^2 * density)
+
+    Similar: with these settings, every required combination matches.
+      Quantity   Setting  Scale (model/real)  Real   Model    Unit
+      lift       solved   9/14 ~ 0.642857     24000  15428.6  N
+      speed      solved   9/7 ~ 1.28571       70     90       m/s
+      chord      min      1/2 ~ 0.5           1.6    0.8      m
+      density    min      14/9 ~ 1.55556
+      viscosity  given    1
+      sound      solved   9/7 ~ 1.28571
+      Note: --max lift has no effect here.
+      Note: --min chord gives way to the other options.
+      Note: --max viscosity has no effect here.
+    """
+  arguments = "- --max viscosity --min density --min chord --max lift"
+  expect_run(arguments, roomy_tunnel_with_sound, printed(expected))
+}
+
 test "with no limit nothing has an end, and with no table there's no note" with scenarios {
   expect_run("- --max speed", sphere, printed(sphere_combinations))
   expect_run("- --max speed", sphere + "scale length = 1/4\nsame viscosity", printed("""
