@@ -22,7 +22,7 @@ def end_of(name, end, required, experiment, givens):
     return most if end == "max" else least
 
 
-def ends_for(options, required, experiment, seen):
+def ends_for(options, required, experiment):
     """Each turn goes to the first option that has an end within what the earlier turns left."""
     found = {}
     while True:
@@ -31,9 +31,21 @@ def ends_for(options, required, experiment, seen):
                 break
         else:
             return found
-        alone = end_of(name, end, required, experiment, experiment.givens)
-        seen["an end of its own" if alone == scale else "a new end" if alone is None else "a nearer end"] += 1
         found[name] = scale
+
+
+def notes_for(options, found, required, experiment, seen):
+    """An option goes without a note just if its quantity is at that end of its whole range."""
+    listed = [line.split()[1] for line in experiment.lines if line.startswith("quantity")]
+    for name in filter(options.get, listed):
+        if name not in found:
+            seen["no effect"] += 1
+            yield f"  Note: --{options[name]} {name} has no effect here."
+            continue
+        alone = end_of(name, options[name], required, experiment, experiment.givens)
+        seen["an end of its own" if alone == found[name] else "a new end" if alone is None else "a nearer end"] += 1
+        if alone != found[name]:
+            yield f"  Note: --{options[name]} {name} gives way to the other options."
 
 
 def pieces_of(lines):
@@ -43,16 +55,15 @@ def pieces_of(lines):
 
 
 def check_table(section, experiment, combinations, dropped, options, seen):
-    found = ends_for(options, without(combinations, dropped).values(), experiment, seen)
+    required = without(combinations, dropped).values()
+    found = ends_for(options, required, experiment)
     lines = experiment.lines + [f"scale {name} = {write(scale)}" for name, scale in found.items()]
     expected = run(replace(experiment, lines=lines), dropped).stdout.split("\n\n")[1]
     for name in found:
         expected = re.sub(rf"^(  {name} +)given", rf"\1{options[name]}  ", expected, flags=re.M)
         assert read(re.search(rf"^  {name} +m..  +(.*?)( ~ |  |$)", section, re.M)[1]) == found[name]
 
-    listed = [line.split()[1] for line in experiment.lines if line.startswith("quantity")]
-    notes = [f"  Note: --{options[name]} {name} has no effect here." for name in listed if name in options.keys() - found]
-    seen["a note"] += len(notes)
+    notes = list(notes_for(options, found, required, experiment, seen))
     assert pieces_of(section.splitlines()[1:]) == pieces_of(expected.splitlines()[1:] + notes)
 
 
