@@ -1,12 +1,7 @@
 # Notes
 
 ## Open questions about the spec
-- **When `--max` and `--min` options compete, should the one that's typed first win?** The ticket
-  doesn't say, and one end may rule out another. For the wing under "Limits" in README.md, the
-  biggest chord needs a density of at least 14/9, and the smallest needs 4. So
-  `--min chord --min density` gives 7/36 and 4, and `--min density --min chord` gives 14/9 and 1/2.
-  For now they're taken as typed, each within what the earlier ones leave. One whose quantity is
-  unbounded waits, in case a later one bounds it, so a note is always true of the table above it.
+None.
 
 ## Rules that must always hold
 1. Every combination has exactly zero mass, zero length and zero time.
@@ -28,7 +23,8 @@
 11. Every value in a range, as it's shown, can be had in settings that match and keep every limit.
 12. A file with no limit gets the same report and exit code from the same options as before there
     were limits, but for the warning on conflicts.
-13. A setting that's marked `max` or `min` has its exact value, and never a rounded one.
+13. A setting that's marked `max` or `min` has its exact value, and never a rounded one. If it has no
+    note, it's at that end of its whole range.
 14. Without `--max` or `--min`, every report and exit code is as before there were those options,
     but for the warning on conflicts and on a set that can't hold.
 

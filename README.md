@@ -136,14 +136,19 @@ though a long product may be written in another form. What's still free keeps it
 narrower. Verdicts, conflicts, sets that can't hold and the exit code stay as they are.
 
 One end may rule out another, so **type the one that matters most first**. Each gets the end of the
-range that the earlier ones leave. One that's unbounded waits, in case a later one bounds it.
+range that the earlier ones leave. One that's unbounded waits, in case a later one bounds it. So a
+`min` may even be the most that your tunnel allows. A `max` or `min` setting gets this note unless
+it's exactly at that end of its whole range, which is the one that it has without these options:
+
+    Note: --min chord gives way to the other options.
 
 An option does nothing to a table if its quantity is given, needs no free setting, or is unbounded
-that way. That includes a quantity that the other options have settled. The table then ends with:
+that way. That includes a quantity that the other options have settled. Its note is:
 
     Note: --min speed has no effect here.
 
-A name that isn't a quantity's, or that these options give twice, is refused.
+The notes end the table, in the quantities' order. A name that isn't a quantity's, or that these
+options give twice, is refused.
 
 ## What a drop rests on
 
@@ -220,7 +225,7 @@ Only tested:
   says only that some matching settings do.
 - The ranges and their rounding, and so that you can have each value in a range.
 - That a `max` or `min` setting is exactly at the end of its range, the order in which those options
-  are taken, and which of them have no effect.
+  are taken, and which of them give way or have no effect.
 - That a conflict, or a set that can't hold, needs all of its members, and what each limit in a set
   would have to be.
 - That every single drop that would be enough is offered, and the advice on what else has to go.

@@ -72,13 +72,30 @@ fn first_end(
   for goal in goals {
     scale = solved.scales[goal.at]
     if givens[goal.at] is not none or not scale.has_unknowns() { continue }
-    end = match goal.end {
-      :max => region.most(scale)
-      :min => region.least(scale)
-    }
-
-    if end is some(found) { return (goal, found) }
+    if goal.end.within(edit region, scale) is some(found) { return (goal, found) }
   }
 
   none
+}
+
+// Returns the met goals that aren't at the end of their whole range, or have no such end. The
+// region has to be that of `without_goals`.
+pub fn giving_way(
+  met: [Goal],
+  settled: Model,
+  without_goals: Model,
+  edit region: Region,
+) -> List<Goal> {
+  met.filter(goal => {
+    end = goal.end.within(edit region, without_goals.scales[goal.at]) else return true
+    not end.equals(settled.scales[goal.at])
+  })
+}
+
+// Returns none if the scale is unbounded that way.
+fn End.within(self, edit region: Region, scale: Scale) -> Scale? {
+  match self {
+    :max => region.most(scale)
+    :min => region.least(scale)
+  }
 }

@@ -73,7 +73,7 @@ fn verdict(trial: Trial) -> Text {
 }
 
 fn settings(experiment: Experiment, trial: Trial, found: Settings) -> Text {
-  Settings { model, ranges, met, unmet } = found
+  Settings { model, ranges, met, gave_way, unmet } = found
   var heading: List<Text> = ["Quantity", "Setting", "Scale (model/real)"]
   if experiment.quantities.any(quantity => quantity.real is not none) {
     heading += ["Real", "Model", "Unit"]
@@ -95,8 +95,9 @@ fn settings(experiment: Experiment, trial: Trial, found: Settings) -> Text {
   }
 
   text += warning(trial.to_warn_about(model)) + ranges_text(experiment, trial, ranges)
-  for goal in unmet.sorted_by(each => each.at) {
-    text += "Note: --{goal.end.name} {experiment.quantities[goal.at].name} has no effect here.\n"
+  for goal in (copy unmet + gave_way).sorted_by(each => each.at) {
+    fate = if unmet.has(goal) { "has no effect here" } else { "gives way to the other options" }
+    text += "Note: --{goal.end.name} {experiment.quantities[goal.at].name} {fate}.\n"
   }
 
   text

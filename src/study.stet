@@ -5,7 +5,7 @@ import ./experiment {
   Dimension, Experiment, Mistake, OwnCombination, Quantity, dimensions_of, has_no_units,
 }
 import ./gauge { Gauge }
-import ./goal { Goal, agree_at, can_have, meet_goals }
+import ./goal { Goal, agree_at, can_have, giving_way, meet_goals }
 import ./limit { Limit, keeps_limits }
 import ./model { Model, Setup, all_match, keeps_givens }
 import ./reach { Range, Shortfall, can_keep }
@@ -28,8 +28,14 @@ pub spec fn vectors_of(all: [Combination]) -> List<Vector> { all.map(each => eac
 // There's an item for each quantity, and one for each combination that's dropped.
 pub data Ranges { quantities: List<Range?>, dropped: List<Range?> }
 
-// What a table shows. A goal is unmet if its quantity has no such end there.
-pub data Settings { model: Model, ranges: Ranges, met: List<Goal>, unmet: List<Goal> }
+// What a table shows.
+pub data Settings {
+  model: Model,
+  ranges: Ranges,
+  met: List<Goal> = [],
+  gave_way: List<Goal> = [],  // met, but only within what the other goals left
+  unmet: List<Goal>,          // their quantities have no such end here
+}
 
 // The combinations in a conflict or a shortfall are positions in its trial's `required`.
 pub type Outcome = similar(Settings) | not_similar(List<Conflict>) | out_of_reach(Shortfall)
@@ -240,15 +246,16 @@ fn apply_limits(setup: Setup, solved: Model, dropped: [Combination]) -> Outcome 
 
   if setup.limits.is_empty() {
     no_ranges = Ranges { quantities: solved.scales.map(_ => none), dropped: dropped.map(_ => none) }
-    return :similar(Settings { model: solved, ranges: no_ranges, met: [], unmet: setup.goals })
+    return :similar(Settings { model: solved, ranges: no_ranges, unmet: setup.goals })
   }
 
-  var region = reach.within_limits(setup, solved) catch shortfall {
+  var whole_region = reach.within_limits(setup, solved) catch shortfall {
     return :out_of_reach(shortfall)
   }
 
-  var settled = copy solved
+  var settled = copy solved, region = copy whole_region
   met = meet_goals(setup, edit settled, edit region)
+  gave_way = giving_way(met, settled, solved, edit whole_region)
   distortions = dropped.map(each => scale.product(settled.scales, each.exponents))
   ranges = Ranges {
     quantities: settled.scales.map(each => reach.range_of(each, edit region)),
@@ -256,7 +263,7 @@ fn apply_limits(setup: Setup, solved: Model, dropped: [Combination]) -> Outcome 
   }
 
   unmet = setup.goals.filter(each => not met.has(each))
-  :similar(Settings { model: settled, ranges, met, unmet })
+  :similar(Settings { model: settled, ranges, met, gave_way, unmet })
 }
 
 // Returns the required combinations that the program chose, if another choice could give other

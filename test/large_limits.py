@@ -53,4 +53,4 @@ ENDS = [word for at, name in enumerate(NAMES) for word in ["--min" if at % 3 els
 for room in ["1e9", "1." + "0" * 29 + "1"]:
     settled = report(7, room, ENDS, seconds=60)
     assert settled.count("would allow") == 7 and " free " not in settled
-    assert settled.count(" max ") + settled.count(" min ") == 7 * 13 and settled.count("Note: --") == 7 * 7
+    assert settled.count(" max ") + settled.count(" min ") == 7 * 13 and settled.count("has no effect") == 7 * 7
