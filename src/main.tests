@@ -1065,6 +1065,40 @@ test "a setting gets a note if it's short of its end, among the other notes" wit
   expect_run(arguments, roomy_tunnel_with_sound, printed(expected))
 }
 
+test "a table keeps its warning if the ends happen to match what was dropped" with scenarios {
+  input = """
+    quantity drag M L T^-2 = 480000 [N]
+    quantity speed L/T = 10 [m/s]
+    quantity length L = 150 [m]
+    quantity density M L^-3
+    quantity viscosity M/(L T)
+    combination Re = speed length density / viscosity
+    scale length = 1/4
+    same viscosity
+    limit scale(drag) <= 1/2
+    limit scale(Re) <= 1
+    limit speed <= 40
+    """
+  expected = """
+    Unitless combinations:
+      Re = speed * length * density / viscosity
+      Pi1 = drag / (speed * length * viscosity)
+
+    Similar apart from Re: with these settings, the rest match.
+      Quantity   Setting  Scale (model/real)  Real    Model   Unit
+      drag       solved   1/2 ~ 0.5           480000  240000  N
+      speed      max      2                   10      20      m/s
+      length     given    1/4 ~ 0.25          150     37.5    m
+      density    max      2
+      viscosity  given    1
+      Re is dropped, and scales by 1.
+      Warning: the program chose Pi1, and another choice could give other settings.
+      Name the combinations that you mean to keep.
+      Note: --max density gives way to the other options.
+    """
+  expect_run("- --drop Re --max speed --max density", input, printed(expected))
+}
+
 test "with no limit nothing has an end, and with no table there's no note" with scenarios {
   expect_run("- --max speed", sphere, printed(sphere_combinations))
   expect_run("- --max speed", sphere + "scale length = 1/4\nsame viscosity", printed("""
