@@ -245,10 +245,19 @@ def about_target(required, limits, givens, target=None):
             products = [cancel(name, each, equation) for each in products]
         else:
             products += [equation, multiply([(equation, -1)])]
-    while name := unknown_in(products):
-        pairs = [cancel(name, a, b) for a in products if a[name] > 0 for b in products if b[name] < 0]
-        products = [each for each in products if not each[name]] + pairs
-    return products
+
+    # After k eliminations, a product that's made from more than k + 1 of these follows from the
+    # rest. That's Chernikov's rule, without which there could be millions.
+    rows, eliminated = [(each, {at}) for at, each in enumerate(products)], 0
+    while name := unknown_in(each for each, _ in rows):
+        eliminated += 1
+        rows = [(each, sources) for each, sources in rows if not each[name]] + [
+            (cancel(name, a, b), of_a | of_b)
+            for a, of_a in rows
+            for b, of_b in rows
+            if a[name] > 0 > b[name] and len(of_a | of_b) <= eliminated + 1
+        ]
+    return [each for each, _ in rows]
 
 
 def can_hold(required, limits, givens):
