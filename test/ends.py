@@ -2,7 +2,8 @@
 """Checks --max and --min on random experiments.
 
 The ends are worked out by reference.py's arithmetic. Each table has to be the one that $PROGRAM
-prints when they're given on `scale` lines, and the rest of the report has to stay as it is.
+prints when they're given on `scale` lines, but for its notes and its warning. The warning, and the
+rest of the report, have to stay as they are without those options.
 """
 import random
 import re
@@ -54,11 +55,24 @@ def pieces_of(lines):
     return [[read(piece) if "^" in piece else piece for piece in re.split(between, line)] for line in lines]
 
 
-def check_table(section, experiment, combinations, dropped, options, seen):
+def warning_in(section):
+    return "".join(re.findall(r"^  Warning: .*\n.*\n", section + "\n", re.M))
+
+
+def with_warning(table, warning):
+    """Puts this warning in place of the table's own, before any ranges."""
+    rows, heading, ranges = (table.rstrip("\n") + "\n").partition("  Within the limits")
+    return rows.removesuffix(warning_in(rows)) + warning + heading + ranges
+
+
+def check_table(section, warning, experiment, combinations, dropped, options, seen):
     required = without(combinations, dropped).values()
     found = ends_for(options, required, experiment)
     lines = experiment.lines + [f"scale {name} = {write(scale)}" for name, scale in found.items()]
     expected = run(replace(experiment, lines=lines), dropped).stdout.split("\n\n")[1]
+    if warning:
+        seen["a warning" if warning_in(expected) else "a warning that scale lines would lose"] += 1
+    expected = with_warning(expected, warning)
     for name in found:
         expected = re.sub(rf"^(  {name} +)given", rf"\1{options[name]}  ", expected, flags=re.M)
         assert read(re.search(rf"^  {name} +m..  +(.*?)( ~ |  |$)", section, re.M)[1]) == found[name]
@@ -68,9 +82,9 @@ def check_table(section, experiment, combinations, dropped, options, seen):
 
 
 def check(seed, seen):
-    rng = random.Random(seed)
+    rng, limits_a_drop = random.Random(seed), seed >= 400
     experiment = draw_experiment(rng, has_limits=True)
-    if refusal(experiment):
+    if refusal(experiment) or (limits_a_drop and not experiment.own):
         return
 
     # Ends seldom compete unless several quantities are bounded.
@@ -81,6 +95,14 @@ def check(seed, seen):
 
     combinations = check_listing(run(experiment, []).stdout.split("\n\n")[0], experiment)
     dropped = rng.sample(list(combinations), min(len(combinations), rng.choice([0, 0, 1, 2])))
+
+    # The ends seldom make a dropped combination match, unless it's limited to 1.
+    if limits_a_drop:
+        dropped = [rng.choice(list(experiment.own))]
+        for symbol, sign in rng.sample([("<=", 1), (">=", -1)], rng.randint(1, 2)):
+            experiment.limits.append(Limit("", experiment.own[dropped[0]], sign, Counter(), Counter()))
+            experiment.lines.append(f"limit scale({dropped[0]}) {symbol} 1")
+
     names = rng.sample(list(experiment.units), rng.randint(1, len(experiment.units)))
     options = {name: rng.choice(["max", "min"]) for name in names}
     plain = run(experiment, dropped)
@@ -94,7 +116,7 @@ def check(seed, seen):
         further = re.findall(r"Dropping (\w+)", heading)
         seen["a drop's table" if further else "the verdict's table"] += 1
         assert section.startswith(heading + "\n")
-        check_table(section, experiment, combinations, dropped + further, options, seen)
+        check_table(section, warning_in(before), experiment, combinations, dropped + further, options, seen)
 
 
 def kinds_checked(seed):
@@ -108,7 +130,7 @@ def kinds_checked(seed):
 
 if __name__ == "__main__":
     with ProcessPoolExecutor(4) as pool:
-        total = sum(pool.map(kinds_checked, range(400)), Counter())
+        total = sum(pool.map(kinds_checked, range(1000)), Counter())
 
-    # Every kind of table and end came up often enough to have been tested.
-    assert len(total) == 6 and min(total.values()) > 10, total
+    # Every kind of table, end and warning came up often enough to have been tested.
+    assert len(total) == 8 and min(total.values()) > 10, total
