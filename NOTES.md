@@ -14,7 +14,8 @@ None.
 8. After a drop that leaves the model distorted, settings that rest on a combination that I didn't
    choose always carry the warning, and no others do. README.md says what counts as my choice, and
    which case that misses. After any drop, a set that can't hold or a list of conflicts carries it
-   just if it has combinations that the program chose, and it names just those.
+   just if it has combinations that the program chose, and it names just those. `--max` and
+   `--min` never add or remove a warning, so a table is judged as it is without them.
 9. A file that was accepted before gets the same combinations, settings and exit code from the same
    options, unless one of its numbers has the form `20^1/2`, or a quantity's dimensions have a `*`
    after a `/` in the same product.

@@ -132,8 +132,9 @@ or depend on a free setting. With the three limits above and only `same viscosit
     density    min      14/9 ~ 1.55556
 
 Each table, a drop's too, is the one that you'd get by giving those exact scales on `scale` lines,
-though a long product may be written in another form. What's still free keeps its range, which may be
-narrower. Verdicts, conflicts, sets that can't hold and the exit code stay as they are.
+apart from its warning and notes, though a long product may be written in another form. What's still
+free keeps its range, which may be narrower. Verdicts, conflicts, sets that can't hold, warnings and
+the exit code stay as they are.
 
 One end may rule out another, so **type the one that matters most first**. Each gets the end of the
 range that the earlier ones leave. One that's unbounded waits, in case a later one bounds it. So a
@@ -168,7 +169,8 @@ Any other is the program's choice. A table of settings gets the warning just whe
 it still requires is the program's choice, and a dropped one doesn't scale by exactly 1. One whose
 scale depends on a free setting doesn't scale by exactly 1. This goes for the verdict's table, and
 for each one under "Dropping ... would allow". The warning names every such required combination,
-and doesn't change the exit code.
+and doesn't change the exit code. With `--max` or `--min`, a table has just the warning that it has
+without them, even if a dropped combination scales by 1 at those ends.
 
 When anything is dropped, under "Dropping ..." or by `--drop`, a set that can't hold gets the warning
 too, if it lists combinations that are the program's choice. So does a section that lists conflicts,
@@ -236,6 +238,7 @@ Only tested:
 
 test/reference.py checks the printed reports of 1,200 random experiments with arithmetic of its own,
 and half of them have limits. It draws every kind of line, real values and `--drop`, and checks the
-rounded digits, the warnings and the ranges too. test/ends.py works out the ends for 400 more, and
-compares each table with the one that `scale` lines give. test/large_limits.py runs twenty quantities
+rounded digits, the warnings and the ranges too. test/ends.py works out the ends for about 650 more,
+and compares each table with the one that `scale` lines give, and its warning with the one that it has
+without the options. test/large_limits.py runs twenty quantities
 with thirty limits, which take about a second, or about four with `--max` or `--min` for every one.

@@ -34,7 +34,7 @@ pub fn trial_section(experiment: Experiment, trial: Trial) -> Text {
     :similar(found) => "{verdict(trial)}\n{indented(settings(experiment, trial, found))}"
     :not_similar(conflicts) => {
       explanations = conflicts.map(conflict => explanation(experiment, trial, conflict))
-      text = explanations.join("") + warning(trial.to_warn_about_in_the_way())
+      text = explanations.join("") + warning(trial)
       "Not similar: the required combinations can't all match.\n{indented(text)}"
     }
     :out_of_reach(shortfall) =>
@@ -54,7 +54,7 @@ pub fn alternative_section(experiment: Experiment, alternative: Alternative) -> 
       for conflict in conflicts { text += "  {summary(trial, conflict)}.\n" }
       proviso = if experiment.limits.is_empty() { "" } else { ", limits aside" }
       text += "  It would be if {listed(trial.enough_to_drop())} went too{proviso}.\n"
-      text + indented(warning(trial.to_warn_about_in_the_way()))
+      text + indented(warning(trial))
     }
     :out_of_reach(shortfall) =>
       "Dropping {alternative.name} is out of reach:\n{indented(cant_hold(trial, shortfall))}"
@@ -73,7 +73,7 @@ fn verdict(trial: Trial) -> Text {
 }
 
 fn settings(experiment: Experiment, trial: Trial, found: Settings) -> Text {
-  Settings { model, ranges, met, gave_way, unmet } = found
+  Settings { model, ranges, met, gave_way, unmet, .. } = found
   var heading: List<Text> = ["Quantity", "Setting", "Scale (model/real)"]
   if experiment.quantities.any(quantity => quantity.real is not none) {
     heading += ["Real", "Model", "Unit"]
@@ -94,7 +94,7 @@ fn settings(experiment: Experiment, trial: Trial, found: Settings) -> Text {
     text += "{combination.name} is dropped, and scales by {distortion}.\n"
   }
 
-  text += warning(trial.to_warn_about(model)) + ranges_text(experiment, trial, ranges)
+  text += warning(trial) + ranges_text(experiment, trial, ranges)
   for goal in (copy unmet + gave_way).sorted_by(each => each.at) {
     fate = if unmet.has(goal) { "has no effect here" } else { "gives way to the other options" }
     text += "Note: --{goal.end.name} {experiment.quantities[goal.at].name} {fate}.\n"
@@ -103,7 +103,8 @@ fn settings(experiment: Experiment, trial: Trial, found: Settings) -> Text {
   text
 }
 
-fn warning(chosen: [Combination]) -> Text {
+fn warning(trial: Trial) -> Text {
+  chosen = trial.to_warn_about()
   if chosen.is_empty() { return "" }
   """
     Warning: the program chose {listed(names_of(chosen))}, and another choice could give other settings.
@@ -206,7 +207,7 @@ fn cant_hold(trial: Trial, shortfall: Shortfall) -> Text {
     text += "  {missed.limit.text}, which would have to be {bound}\n"
   }
 
-  text + warning(trial.to_warn_about_in_the_way())
+  text + warning(trial)
 }
 
 fn names_of(combinations: [Combination]) -> List<Text> { combinations.map(each => each.name) }

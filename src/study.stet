@@ -31,6 +31,7 @@ pub data Ranges { quantities: List<Range?>, dropped: List<Range?> }
 // What a table shows.
 pub data Settings {
   model: Model,
+  without_goals: Model,
   ranges: Ranges,
   met: List<Goal> = [],
   gave_way: List<Goal> = [],  // met, but only within what the other goals left
@@ -246,7 +247,12 @@ fn apply_limits(setup: Setup, solved: Model, dropped: [Combination]) -> Outcome 
 
   if setup.limits.is_empty() {
     no_ranges = Ranges { quantities: solved.scales.map(_ => none), dropped: dropped.map(_ => none) }
-    return :similar(Settings { model: solved, ranges: no_ranges, unmet: setup.goals })
+    return :similar(Settings {
+      model: solved,
+      without_goals: solved,
+      ranges: no_ranges,
+      unmet: setup.goals,
+    })
   }
 
   var whole_region = reach.within_limits(setup, solved) catch shortfall {
@@ -263,20 +269,7 @@ fn apply_limits(setup: Setup, solved: Model, dropped: [Combination]) -> Outcome 
   }
 
   unmet = setup.goals.filter(each => not met.has(each))
-  :similar(Settings { model: settled, ranges, met, gave_way, unmet })
-}
-
-// Returns the required combinations that the program chose, if another choice could give other
-// settings. It couldn't if the dropped ones match too, since then every unitless product does.
-pub fn Trial.to_warn_about(self, solved: Model) -> List<Combination> {
-  claim if every each in @dropped { multiply_to_one(solved.scales, each.exponents) } {
-    result.is_empty()
-  } else {
-    result == @required.filter(each => each.is_programs_choice)
-  }
-
-  if @dropped.all(each => scale.product(solved.scales, each.exponents).is_one()) { return [] }
-  @required.filter(each => each.is_programs_choice)
+  :similar(Settings { model: settled, without_goals: solved, ranges, met, gave_way, unmet })
 }
 
 // Whether a conflict or the shortfall has the required combination at this position.
@@ -299,18 +292,32 @@ fn Trial.in_the_way(self) -> List<Combination> {
   List.filled_by(@required.size, at => at).filter(at => positions.has(at)).map(at => @required[at])
 }
 
-// Returns the combinations in the way that the program chose, if anything is dropped. With nothing
-// dropped, every unitless product has to match, however the combinations are written.
-pub fn Trial.to_warn_about_in_the_way(self) -> List<Combination> {
-  claim every each: Combination {
-    result.has(each)
-      == (not @dropped.is_empty()
-        and each.is_programs_choice
-        and any at, required in @required { required == each and @outcome.blames(at) })
+// Returns the combinations that the program chose, if another choice could give another outcome.
+// It couldn't if none is dropped, or the dropped ones match too, since then every unitless product
+// has to. A match that only the goals bring about doesn't count, as their ends rest on the choice.
+pub fn Trial.to_warn_about(self) -> List<Combination> {
+  claim if @outcome is :similar(settings) {
+    if every each in @dropped {
+      multiply_to_one(settings.without_goals.scales, each.exponents)
+    } {
+      result.is_empty()
+    } else {
+      result == @required.filter(each => each.is_programs_choice)
+    }
+  } else {
+    every each: Combination {
+      result.has(each)
+        == (not @dropped.is_empty()
+          and each.is_programs_choice
+          and any at, required in @required { required == each and @outcome.blames(at) })
+    }
   }
 
   if @dropped.is_empty() { return [] }
-  @in_the_way().filter(each => each.is_programs_choice)
+  :similar(settings) = @outcome else return @in_the_way().filter(each => each.is_programs_choice)
+  scales = settings.without_goals.scales
+  if @dropped.all(each => scale.product(scales, each.exponents).is_one()) { return [] }
+  @required.filter(each => each.is_programs_choice)
 }
 
 // What would happen if one more combination were dropped.
