@@ -1206,6 +1206,18 @@ test "a factor in parentheses multiplies what comes before it" with scenarios {
     """))
 }
 
+test "a number with a comma is refused for the comma" with scenarios {
+  input = """
+    quantity speed L/T
+    quantity length L
+    quantity gravity L T^-2
+    {each("scale length = 0,25", "model speed = 1,200")}
+    same gravity
+    """
+  message = "line 4: a number can't have a comma, so write 0.25 for 0,25 and 1200 for 1,200"
+  expect_run("-", input, refused(message))
+}
+
 test "a refusal shows the character that can't be read" with scenarios {
   (line, message) = each(
     ("quantity ρ₀ M L^-3", "can't read `₀` (U+2080): a name has only letters, digits and _"),
