@@ -213,6 +213,53 @@ test "a parenthesis doesn't multiply a number" {
   expect mistake_in("{place.before}{number}{place.after}").starts_with("expected")
 }
 
+// Returns the text once for each pair of digits that it has, with a comma between them.
+fn with_a_comma(text: Str) -> List<Text> {
+  List
+    .filled_by(text.size, at => at)
+    .filter(at => text.bytes[at..] is ['0'..='9', '0'..='9', ..])
+    .map(at => "{text[..at + 1]},{text[at + 1..]}")
+}
+
+test "a comma between any two digits of a number is what it's refused for" {
+  place = each(Place.all)
+  good = each(true, false)
+  number = if good {
+    each("025", "10.005e-005", ".05E10", "10:030", "20^-00.50", "20^(010/030) * (10 / 011)")
+  } else {
+    each("-025", "000", "20^11/22", "1 200", "1.200.000", "1:20/30", "20^(1/00)")
+  }
+
+  expect (mistake_in("{place.before}{number}{place.after}") == "nothing") == good
+  for typed in with_a_comma(number) {
+    expect mistake_in("{place.before}{typed}{place.after}")
+      .starts_with("a number can't have a comma")
+  }
+}
+
+test "so is a comma in an exponent of a dimension or of a combination" {
+  line = each("quantity x L^00.50 / (M T^(10/030))^-12", "combination A = speed^12 length^(20/010)")
+  expect mistake_in(line) == "nothing"
+  for typed in with_a_comma(line) {
+    expect mistake_in(typed).starts_with("a number can't have a comma")
+  }
+}
+
+test "no other comma is taken for one in a number" {
+  (line, message) = each(
+    ("quantity x L = 3 [m, at 0,7]  # 1,5", "nothing"),
+    ("scale length = 2# 1,5", "nothing"),
+    ("prefer q1,q1", "nothing"),
+    ("same q1,2", "expected a name"),
+    ("combination A = q1,2", "expected the end"),
+    ("scale length = 1, 5", "expected the end"),
+    ("scale length = 1 ,5", "expected the end"),
+    ("scale length = 1.,5", "expected the end"),
+    ("scale length = 1,", "expected the end"),
+  )
+  expect mistake_in("quantity q1 L\n{line}") == message
+}
+
 // Between them, these have every kind of line and of token.
 const good_lines: List<Text> = [
   "quantity speed_2 M (L T)^-(1/2) / L^0.5 = 1.8e-5 * 3",
