@@ -74,8 +74,8 @@ combinations and numbers, `a/b*c` is `(a/b)*c`.
 
 Numbers are exact and above zero: `0.25`, `1:4`, `1.8e-5`, `(1/20)^(1/2)`. A power may be a fraction,
 as in `L^(-1/3)`, and needs those parentheses. The number `20^5/2` is refused, so write `20^(5/2)`
-for the root, and `(20^5)/2` or `20^5 / 2` for the half. A unit is only a label, and is never
-converted.
+for the root, and `(20^5)/2` or `20^5 / 2` for the half. A number or an exponent can't have a comma,
+so `0,25` and `1,200` are refused. A unit is only a label, and is never converted.
 
 If you give too little, some settings are `free`, and others are written in terms of them, as in
 `4 / scale(speed)`.

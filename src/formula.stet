@@ -17,8 +17,24 @@ const digits = ascii_set("0123456789")
 
 // Reads a product, and stops at the first thing that can't continue it.
 pub fn read(edit input: Scanner, kind: Kind) -> List<Factor> {
+  check_for_commas(input)
   read_product(edit input, kind) catch TooDeep {} {
     fail input.error("too many nested parentheses")
+  }
+}
+
+// Looks ahead as far as the product could go. This has to come first, or what's before a comma
+// could be refused for something else, as the 0 of 0,25 would be.
+fn check_for_commas(take input: Scanner) {
+  while input.skip_to_token() is some(next) and next is not '=' | '[' {
+    if next.is_digit() {
+      number = input.eat_chars_while(each => is_in_name(each) or each == '.')
+      if number.bytes is [.., '0'..='9'] and input.rest.bytes is [',', '0'..='9', ..] {
+        fail input.error("a number can't have a comma, so write 0.25 for 0,25 and 1200 for 1,200")
+      }
+    } else if input.eat_chars_while(is_in_name).is_empty() {
+      _ = input.next()
+    }
   }
 }
 
@@ -70,8 +86,10 @@ fn is_at_name(edit input: Scanner) -> Bool {
 
 pub fn read_name(edit input: Scanner) -> Text {
   if not is_at_name(edit input) { fail input.error("expected a name") }
-  input.eat_chars_while(next => unicode.is_letter(next) or next.is_digit() or next == '_')
+  input.eat_chars_while(is_in_name)
 }
+
+fn is_in_name(next: Char) -> Bool { unicode.is_letter(next) or next.is_digit() or next == '_' }
 
 // Reads a number such as 20, 0.25 or 1.8e-5.
 fn read_number(edit input: Scanner) -> List<Factor> {
