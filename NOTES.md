@@ -11,11 +11,13 @@ None.
 5. A model is called similar only if every required combination matches.
 6. The settings never change what I said the tunnel can't change.
 7. A conflict is reported only if no settings could match all of its combinations.
-8. After a drop that leaves the model distorted, settings that rest on a combination that I didn't
-   choose always carry the warning, and no others do. README.md says what counts as my choice, and
-   which case that misses. After any drop, a set that can't hold or a list of conflicts carries it
-   just if it has combinations that the program chose, and it names just those. `--max` and
-   `--min` never add or remove a warning, so a table is judged as it is without them.
+8. After a drop that leaves the model distorted, settings that rest on a combination that counts as
+   the program's choice always carry the warning, and no others do. After any drop, a set that can't
+   hold or a list of conflicts carries it just if it has such combinations, and it names just those.
+   `--max` and `--min` never add or remove a warning, so a table is judged as it is without them.
+   README.md says what counts as my choice. That can include one that the program picked, which then
+   gets no warning, if any listed combination has two or more quantities that aren't favorites,
+   whether it's mine or the program's, and dropped or not.
 9. A file that was accepted before gets the same combinations, settings and exit code from the same
    options, unless one of its numbers has the form `20^1/2`, or a quantity's dimensions have a `*`
    after a `/` in the same product.

@@ -177,12 +177,19 @@ too, if it lists combinations that are the program's choice. So does a section t
 which is the verdict under `--drop`, or a "Dropping ... isn't enough". There the warning comes last,
 and names just those combinations, once each, in the order of the list that the report begins with.
 
-The warning misses one case. If a combination of your own has two quantities that aren't favorites,
-either of two others may complete the set, and both count as your choice. Take drag, speed, length,
-density and viscosity, with `prefer speed length density` and
-`combination Stokes = drag / (speed length viscosity)`. The program adds the Reynolds number, where
-the drag coefficient would do as well. At 1/25 in the same water, with `scale drag = 1/100`, dropping
-Stokes then scales speed by 25 with no warning, and the drag coefficient would scale it by 2.5.
+The warning can be missing if any combination in the list has two or more quantities that aren't
+favorites, whether it's yours or the program's, and even if it's dropped. The program may then have
+had to pick which of those quantities get combinations to themselves, and whichever it picks counts
+as your choice. So a table, a conflict or a set that can't hold may rest on that pick with no warning.
+With such a list, name the combinations that you mean to keep. Here are two examples:
+- Take drag, speed, length, density and viscosity, with `prefer speed length density` and
+  `combination Stokes = drag / (speed length viscosity)`. The program adds the Reynolds number, where
+  the drag coefficient would do as well. At 1/25 in the same water, with `scale drag = 1/100`, dropping
+  Stokes then scales speed by 25 with no warning, and the drag coefficient would scale it by 2.5.
+- Take two speeds, current and wind, a length of 150 m and gravity, with `prefer length gravity` and
+  no combination of your own. The program lists the ratio of the speeds, and the Froude number of
+  whichever comes first in the file. In the same gravity, with current at 1/5 and wind at 1/2, dropping
+  the ratio allows a model of 6 m if current comes first, and 37.5 m if wind does. Neither has a warning.
 
 ## What's proved and what's tested
 

@@ -505,6 +505,50 @@ test "a scale that depends on a free setting isn't 1, and an angle is no choice"
     """))
 }
 
+// This test and the next are README.md's examples of what the warning misses.
+test "a pick that's left by the engineer's own combination gets no warning" with scenarios {
+  input = """
+    {sphere}combination Stokes = drag / (speed length viscosity)
+    scale length = 1/25
+    scale drag = 1/100
+    same density viscosity
+    """
+  expect_run("- --drop Stokes", input, printed("""
+    Unitless combinations:
+      Stokes = drag / (speed * length * viscosity)
+      Pi1 = speed * length * density / viscosity
+
+    Similar apart from Stokes: with these settings, the rest match.
+      Quantity   Setting  Scale (model/real)
+      drag       given    1/100 ~ 0.01
+      speed      solved   25
+      length     given    1/25 ~ 0.04
+      density    given    1
+      viscosity  given    1
+      Stokes is dropped, and scales by 1/100 ~ 0.01.
+    """))
+}
+
+test "nor does one that's left by the program's, and goes by the lines' order" with scenarios {
+  (first, second) = each(("current", "wind"), ("wind", "current"))
+  input = """
+    quantity {first} L/T
+    quantity {second} L/T
+    quantity length L = 150 [m]
+    quantity gravity L T^-2
+    prefer length gravity
+    same gravity
+    scale current = 1/5
+    scale wind = 1/2
+    """
+  scenarios.run(main, autostart: false, () => {
+    report = run_command("-", input: input).stdout
+    expect report.contains("Pi2 = {first}^2 / (length * gravity)")
+    expect report.contains(if first == "current" { "150   6      m" } else { "150   37.5   m" })
+    expect not report.contains("Warning")
+  })
+}
+
 const tunnel = """
   quantity lift M L T^-2 = 24000 [N]
   quantity speed L / T = 70 [m/s]
