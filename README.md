@@ -205,7 +205,8 @@ Proved:
 - A conflict is real: no settings match all of its combinations. The product that it shows has only
   given quantities in it, and its scale is what those come to, which isn't 1.
 - Each combination counts as your choice or the program's as "What a drop rests on" says. The ones
-  that are picked for a warning, on a table or on a set that can't hold, follow those rules too.
+  that are picked for a warning, on a table, on conflicts or on a set that can't hold, follow those
+  rules too. For a table, they go by its settings before any is put at an end of its range.
 
 Checked on every run: the steps that find these answers aren't proved, but each answer has to pass a
 check that is. So a mistake in those steps would crash the program, and couldn't break these rules.
@@ -229,12 +230,15 @@ Only tested:
 - Reading the file and the command line, which includes the scale that a `model` or `limit` line
   comes to.
 - Writing the report, which is the only place where a scale is rounded. That includes the model's
-  values, how far off a dropped combination is, and printing each warning.
+  values, how far off a dropped combination is, and printing each warning, with its names once each
+  and in order.
 - Which settings are left free, and that a table's `solved` values keep the limits. The rule above
   says only that some matching settings do.
 - The ranges and their rounding, and so that you can have each value in a range.
 - That a `max` or `min` setting is exactly at the end of its range, the order in which those options
   are taken, and which of them give way or have no effect.
+- That `--max` and `--min` start from the settings that you'd get without them, and so that they never
+  add or remove a warning.
 - That a conflict, or a set that can't hold, needs all of its members, and what each limit in a set
   would have to be.
 - That every single drop that would be enough is offered, and the advice on what else has to go.
@@ -247,5 +251,5 @@ test/reference.py checks the printed reports of 1,200 random experiments with ar
 and half of them have limits. It draws every kind of line, real values and `--drop`, and checks the
 rounded digits, the warnings and the ranges too. test/ends.py works out the ends for about 650 more,
 and compares each table with the one that `scale` lines give, and its warning with the one that it has
-without the options. test/large_limits.py runs twenty quantities
-with thirty limits, which take about a second, or about four with `--max` or `--min` for every one.
+without the options. test/large_limits.py runs twenty quantities with thirty limits, which take about
+a second, or a few with `--max` or `--min` for every one.

@@ -237,6 +237,7 @@ fn apply_limits(setup: Setup, solved: Model, dropped: [Combination]) -> Outcome 
   claim match result {
     :similar(settings) => settings.model.required == solved.required
       and keeps_givens(settings.model.scales, setup.givens)
+      and settings.without_goals == solved
       and (not setup.goals.is_empty() or settings.model == solved)
       and can_keep(setup.limits, setup.givens, solved.required)
       and can_have(settings.met, settings.model, setup)
