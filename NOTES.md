@@ -24,12 +24,12 @@ None.
 10. A table is offered only if some matching settings keep every limit exactly, and "out of reach"
     is said only if none do. A value exactly on its limit is within it.
 11. Every value in a range, as it's shown, can be had in settings that match and keep every limit.
-12. A file with no limit gets the same report and exit code from the same options as before there
-    were limits, but for the warning on conflicts.
+12. A file with no limit, if it's still accepted, gets the same report and exit code from the same
+    options as before there were limits, but for the warning on conflicts.
 13. A setting that's marked `max` or `min` has its exact value, and never a rounded one. If it has no
     note, it's at that end of its whole range.
-14. Without `--max` or `--min`, every report and exit code is as before there were those options,
-    but for the warning on conflicts and on a set that can't hold.
+14. Without `--max` or `--min`, a file that's still accepted gets the same report and exit code as
+    before there were those options, but for the warning on conflicts and on a set that can't hold.
 
 ## Other rules
 - Favorites are the repeating variables: the exponents of the other quantities are kept small first,
