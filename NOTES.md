@@ -7,7 +7,8 @@ None.
 1. Every combination has exactly zero mass, zero length and zero time.
 2. No combination can be built from the others.
 3. No combination is missing: every unitless product can be built from those that are listed.
-4. Scale factors are exact until they are displayed, so rounding never makes or hides a conflict.
+4. Scales are exact until they are displayed, so rounding never makes or hides a conflict. A near
+   miss is a conflict, and the report says how near it is.
 5. A model is called similar only if every required combination matches.
 6. The settings never change what I said the tunnel can't change.
 7. A conflict is reported only if no settings could match all of its combinations.
@@ -15,27 +16,18 @@ None.
    the program's choice always carry the warning, and no others do. After any drop, a set that can't
    hold or a list of conflicts carries it just if it has such combinations, and it names just those.
    `--max` and `--min` never add or remove a warning, so a table is judged as it is without them.
-   README.md says what counts as my choice. That can include one that the program picked, which then
-   gets no warning, if any listed combination has two or more quantities that aren't favorites,
-   whether it's mine or the program's, and dropped or not.
-9. A file that was accepted before gets the same combinations, settings and exit code from the same
-   options, unless one of its numbers has the form `20^1/2`, or a quantity's dimensions have a `*`
-   after a `/` in the same product.
-10. A table is offered only if some matching settings keep every limit exactly, and "out of reach"
-    is said only if none do. A value exactly on its limit is within it.
-11. Every value in a range, as it's shown, can be had in settings that match and keep every limit.
-12. A file with no limit, if it's still accepted, gets the same report and exit code from the same
-    options as before there were limits, but for the warning on conflicts.
-13. A setting that's marked `max` or `min` has its exact value, and never a rounded one. If it has no
+   README.md says what counts as my choice, and when that can be one that the program picked.
+9. A table is offered only if some matching settings keep every limit exactly, and "out of reach"
+   is said only if none do. A value exactly on its limit is within it.
+10. Every value in a range, as it's shown, can be had in settings that match and keep every limit.
+    So its ends are never rounded the wrong way, and nor is the bound that a limit would have to be.
+11. A setting that's marked `max` or `min` has its exact scale, and never a rounded one. If it has no
     note, it's at that end of its whole range.
-14. Without `--max` or `--min`, a file that's still accepted gets the same report and exit code as
-    before there were those options, but for the warning on conflicts and on a set that can't hold.
 
 ## Other rules
 - Favorites are the repeating variables: the exponents of the other quantities are kept small first,
   and the sum of all exponents second. The favorites' order only breaks ties.
 - Every combination is required until it's dropped, and a drop is always allowed.
-- A match is exact. A near miss is a conflict, and the report says how near it is.
 - A combination that the program finds has its first-listed quantity above the fraction bar.
 - Pi1, Pi2 and so on are numbered simplest first, and with the better favorites first in a tie.
 - If there's a choice of which settings to leave free, the favorites are, best first.
@@ -55,6 +47,4 @@ None.
   `ρ₀` or `L²`, the message shows it and its Unicode number. So it does for a misplaced `<` or `>`.
 - Rounded values have six significant digits. One that floats can't be trusted with, such as 1e400,
   is shown only in its exact form. One that is halfway, such as 0.1234575, may round either way.
-- The end of a range, or the bound that a limit would have to be, is never rounded the wrong way. If
-  it's above 1e300 or below 1e-300, it's written exactly.
-- A scale that would round to 1, but isn't 1, is shown with its miss, as in `~ 1 + 1.80898e-06`.
+  A scale that would round to 1, but isn't 1, is shown with its miss, as in `~ 1 + 1.80898e-06`.
