@@ -32,6 +32,27 @@ const sphere_combinations = """
     Pi2 = drag / (speed^2 * length^2 * density)
   """
 
+// A test of a wing begins with these, and then says for itself what's preferred and what's given.
+const wing = """
+  quantity lift M L T^-2 = 24000 [N]
+  quantity speed L / T = 70 [m/s]
+  quantity chord L = 1.6 [m]
+  quantity density M L^-3
+  quantity viscosity M / (L T)
+  combination Re = density speed chord / viscosity
+  """
+
+const mach = """
+  quantity sound L / T
+  combination Ma = speed / sound
+  """
+
+const tunnel_limits = """
+  limit speed <= 90 [m/s]
+  limit scale(density) <= 4
+  limit chord <= 0.8 [m]
+  """
+
 test "the combinations are listed, from a file or standard input" with scenarios {
   expect_run(each("in", "-"), sphere, printed(sphere_combinations))
 }
@@ -159,7 +180,7 @@ test "a model with nothing to match isn't called similar" with scenarios {
     """))
 }
 
-const wing = """
+const airflow = """
   quantity speed L/T
   quantity length L
   quantity viscosity L^2/T
@@ -170,7 +191,7 @@ const wing = """
 
   """
 
-const wing_combinations = """
+const airflow_combinations = """
   Unitless combinations:
     Pi1 = speed / sound
     Pi2 = speed * length / viscosity
@@ -179,10 +200,10 @@ const wing_combinations = """
 test "a conflict is shown, with what dropping each side would allow" with scenarios {
   expect_run(
     "in",
-    wing,
+    airflow,
     printed(
       """
-        {wing_combinations}
+        {airflow_combinations}
 
         Not similar: the required combinations can't all match.
           Pi1 and Pi2 can't match together:
@@ -228,10 +249,10 @@ test "a near miss says how near it is" with scenarios {
 test "if one drop isn't enough, the report says what else has to go" with scenarios {
   expect_run(
     "in",
-    wing + "quantity gravity L/T^2\nsame gravity",
+    airflow + "quantity gravity L/T^2\nsame gravity",
     printed(
       """
-        {wing_combinations}
+        {airflow_combinations}
           Pi3 = speed^2 / (length * gravity)
 
         Not similar: the required combinations can't all match.
@@ -260,8 +281,8 @@ test "if one drop isn't enough, the report says what else has to go" with scenar
 }
 
 test "a dropped combination isn't required, and its distortion is shown" with scenarios {
-  expect_run("in --drop Pi2", wing, printed("""
-    {wing_combinations}
+  expect_run("in --drop Pi2", airflow, printed("""
+    {airflow_combinations}
 
     Similar apart from Pi2: with these settings, the rest match.
       Quantity   Setting  Scale (model/real)
@@ -426,22 +447,15 @@ test "a drop that isn't enough gets the warning if the program chose some of its
   expect_run("-", ship_with_froude_drag, printed(expected, exit_code: 1))
 }
 
-const named_wing = """
-  quantity lift M L T^-2 = 24000 [N]
-  quantity speed L / T = 70 [m/s]
-  quantity chord L = 1.6 [m]
-  quantity density M L^-3
-  quantity viscosity M / (L T)
-  quantity sound L / T
-  combination Re = density speed chord / viscosity
-  combination Ma = speed / sound
-  scale chord = 1/4
-
-  """
-
 test "favorites that cancel among themselves settle nothing" with scenarios {
-  lines = "prefer speed chord density viscosity\nsame density viscosity sound"
-  expect_run("- --drop Re", named_wing + lines, printed("""
+  input = """
+    {wing}
+    {mach}
+    prefer speed chord density viscosity
+    scale chord = 1/4
+    same density viscosity sound
+    """
+  expect_run("- --drop Re", input, printed("""
     Unitless combinations:
       Re = speed * chord * density / viscosity
       Ma = speed / sound
@@ -462,8 +476,14 @@ test "favorites that cancel among themselves settle nothing" with scenarios {
 }
 
 test "there's no warning if what was dropped matches anyway" with scenarios {
-  lines = "scale density = 4\nsame viscosity sound"
-  expect_run("- --drop Re", named_wing + lines, printed("""
+  input = """
+    {wing}
+    {mach}
+    scale chord = 1/4
+    scale density = 4
+    same viscosity sound
+    """
+  expect_run("- --drop Re", input, printed("""
     Unitless combinations:
       Re = speed * chord * density / viscosity
       Ma = speed / sound
@@ -482,8 +502,14 @@ test "there's no warning if what was dropped matches anyway" with scenarios {
 }
 
 test "a scale that depends on a free setting isn't 1, and an angle is no choice" with scenarios {
-  lines = "quantity angle 1\nsame density viscosity angle"
-  expect_run("- --drop Re", named_wing + lines, printed("""
+  input = """
+    {wing}
+    {mach}
+    quantity angle 1
+    scale chord = 1/4
+    same density viscosity angle
+    """
+  expect_run("- --drop Re", input, printed("""
     Unitless combinations:
       Re = speed * chord * density / viscosity
       Ma = speed / sound
@@ -549,27 +575,15 @@ test "nor does one that's left by the program's, and goes by the lines' order" w
   })
 }
 
-const tunnel = """
-  quantity lift M L T^-2 = 24000 [N]
-  quantity speed L / T = 70 [m/s]
-  quantity chord L = 1.6 [m]
-  quantity density M L^-3
-  quantity viscosity M / (L T)
-  prefer speed chord density
-  combination Re = density speed chord / viscosity
-  same viscosity
-
-  """
-
-const tunnel_with_sound = """
-  {tunnel}quantity sound L / T
-  combination Ma = speed / sound
-  scale chord = 1/4
-  same density sound
-
-  """
-
 test "a drop that ends a conflict may be out of reach" with scenarios {
+  input = """
+    {wing}
+    {mach}
+    prefer speed chord density
+    scale chord = 1/4
+    same density viscosity sound
+    limit speed <= 90 [m/s]
+    """
   expected = """
     Unitless combinations:
       Re = speed * chord * density / viscosity
@@ -596,14 +610,18 @@ test "a drop that ends a conflict may be out of reach" with scenarios {
         Re matches
         speed <= 90 [m/s], which would have to be 280
     """
-  expect_run("-", tunnel_with_sound + "limit speed <= 90 [m/s]", printed(expected, exit_code: 1))
+  expect_run("-", input, printed(expected, exit_code: 1))
 }
 
 test "the advice on what else has to go leaves the limits aside" with scenarios {
-  lines = """
+  input = """
+    {wing}
+    {mach}
     quantity gravity L T^-2
     combination Fr = speed^2 / (gravity chord)
-    same gravity
+    prefer speed chord density
+    scale chord = 1/4
+    same density viscosity sound gravity
     limit speed <= 90 [m/s]
     """
   expected = """
@@ -633,7 +651,7 @@ test "the advice on what else has to go leaves the limits aside" with scenarios 
       Re and Ma can't match together.
       It would be if Ma went too, limits aside.
     """
-  expect_run("-", tunnel_with_sound + lines, printed(expected, exit_code: 1))
+  expect_run("-", input, printed(expected, exit_code: 1))
 }
 
 test "limits alone get a verdict, and are shown as they were typed" with scenarios {
@@ -654,7 +672,10 @@ test "limits alone get a verdict, and are shown as they were typed" with scenari
 }
 
 test "a table ends with the range of each setting that isn't fixed" with scenarios {
-  lines = """
+  input = """
+    {wing}
+    prefer speed chord density
+    same viscosity
     limit speed <= 90 [m/s]
     limit scale(density) <= 4
     limit chord <= 0.8
@@ -677,11 +698,14 @@ test "a table ends with the range of each setting that isn't fixed" with scenari
         0.311112 <= chord <= 0.8 [m]
         1.55556 <= scale(density) <= 4
     """
-  expect_run("-", tunnel + lines, printed(expected))
+  expect_run("-", input, printed(expected))
 }
 
 test "each limit that can't hold says what it would have to be" with scenarios {
-  lines = """
+  input = """
+    {wing}
+    prefer speed chord density
+    same viscosity
     scale chord = 1/4
     limit speed <= 90 [m/s]
     limit chord <= 0.8 [m]
@@ -712,11 +736,14 @@ test "each limit that can't hold says what it would have to be" with scenarios {
         scale(density) <= 3
         scale(Re) <= 0.964285
     """
-  expect_run("-", tunnel + lines, printed(expected, exit_code: 1))
+  expect_run("-", input, printed(expected, exit_code: 1))
 }
 
 test "a range with no six-digit number in it is written exactly" with scenarios {
-  lines = """
+  input = """
+    {wing}
+    prefer speed chord density
+    same viscosity
     scale chord = 1/4
     limit speed <= 90 [m/s]
     limit scale(density) <= 28/9
@@ -739,7 +766,7 @@ test "a range with no six-digit number in it is written exactly" with scenarios 
         90 <= speed <= 90 [m/s]
         28/9 <= scale(density) <= 28/9
     """
-  expect_run("-", tunnel + lines, printed(expected))
+  expect_run("-", input, printed(expected))
 }
 
 test "a limit that's missed in its fifteenth digit is still missed" with scenarios {
@@ -775,7 +802,14 @@ test "a limit that's missed in its fifteenth digit is still missed" with scenari
 }
 
 test "a dropped combination can be limited" with scenarios {
-  lines = "limit scale(Re) >= 1/2"
+  input = """
+    {wing}
+    {mach}
+    prefer speed chord density
+    scale chord = 1/4
+    same density viscosity sound
+    limit scale(Re) >= 1/2
+    """
   expected = """
     Unitless combinations:
       Re = speed * chord * density / viscosity
@@ -803,13 +837,20 @@ test "a dropped combination can be limited" with scenarios {
         scale(Re) >= 0.5
         scale(Ma) >= 2
     """
-  expect_run("- --drop Re", tunnel_with_sound + lines, printed(expected, exit_code: 1))
+  expect_run("- --drop Re", input, printed(expected, exit_code: 1))
 }
 
 test "the ranges come after the warning, and leave out what has no bound" with scenarios {
-  lines = "quantity angle 1\nsame density viscosity\nlimit speed >= 35"
+  input = """
+    {wing}
+    {mach}
+    quantity angle 1
+    scale chord = 1/4
+    same density viscosity
+    limit speed >= 35
+    """
   scenarios.run(main, autostart: false, () => {
-    report = run_command("- --drop Re --drop Pi1", input: named_wing + lines).stdout
+    report = run_command("- --drop Re --drop Pi1", input: input).stdout
     expect report.ends_with("""
         sound      free     limited
         angle      free     any
@@ -827,22 +868,15 @@ test "the ranges come after the warning, and leave out what has no bound" with s
   })
 }
 
-const wing_without_favorites = """
-  quantity lift M L T^-2 = 24000 [N]
-  quantity speed L / T = 70 [m/s]
-  quantity chord L = 1.6 [m]
-  quantity density M L^-3
-  quantity viscosity M / (L T)
-  quantity sound L / T
-  combination Re = density speed chord / viscosity
-  combination Ma = speed / sound
-  scale chord = 1/4
-  limit lift <= 2000 [N]
-
-  """
-
 test "a drop that's out of reach gets the warning if the program chose some of its set"
     with scenarios {
+  input = """
+    {wing}
+    {mach}
+    scale chord = 1/4
+    same density viscosity sound
+    limit lift <= 2000 [N]
+    """
   expected = """
     Unitless combinations:
       Re = speed * chord * density / viscosity
@@ -870,12 +904,19 @@ test "a drop that's out of reach gets the warning if the program chose some of i
       Warning: the program chose Pi1, and another choice could give other settings.
       Name the combinations that you mean to keep.
     """
-  input = wing_without_favorites + "same density viscosity sound"
   expect_run("-", input, printed(expected, exit_code: 1))
 }
 
 test "the verdict's set gets the warning only after a drop, and for its own members only"
     with scenarios {
+  input = """
+    {wing}
+    {mach}
+    quantity angle 1
+    scale chord = 1/4
+    same viscosity sound
+    limit lift <= 2000 [N]
+    """
   (arguments, warning) = each(
     ("-", ""),
     (
@@ -887,7 +928,6 @@ test "the verdict's set gets the warning only after a drop, and for its own memb
         """,
     ),
   )
-  input = wing_without_favorites + "quantity angle 1\nsame viscosity sound"
   scenarios.run(main, autostart: false, () => {
     expect run_command(arguments, input: input).stdout.contains("""
       Out of reach: no settings match within the limits.
@@ -901,20 +941,13 @@ test "the verdict's set gets the warning only after a drop, and for its own memb
   })
 }
 
-const roomy_tunnel = """
-  {tunnel}limit speed <= 90 [m/s]
-  limit scale(density) <= 4
-  limit chord <= 0.8 [m]
-
-  """
-
-const tight_tunnel = """
-  {tunnel}scale chord = 1/4
-  limit speed <= 90 [m/s]
-  limit scale(density) <= 3
-  """
-
 test "--max and --min give quantities the ends of their ranges" with scenarios {
+  input = """
+    {wing}
+    prefer speed chord density
+    same viscosity
+    {tunnel_limits}
+    """
   expected = """
     Unitless combinations:
       Re = speed * chord * density / viscosity
@@ -928,10 +961,16 @@ test "--max and --min give quantities the ends of their ranges" with scenarios {
       density    min      14/9 ~ 1.55556
       viscosity  given    1
     """
-  expect_run("- --max chord --min density", roomy_tunnel, printed(expected))
+  expect_run("- --max chord --min density", input, printed(expected))
 }
 
 test "an end is exact, though its range shows it rounded" with scenarios {
+  input = """
+    {wing}
+    prefer speed chord density
+    same viscosity
+    {tunnel_limits}
+    """
   expected = """
     Unitless combinations:
       Re = speed * chord * density / viscosity
@@ -949,10 +988,17 @@ test "an end is exact, though its range shows it rounded" with scenarios {
         90 <= speed <= 90 [m/s]
         4 <= scale(density) <= 4
     """
-  expect_run("- --min chord", roomy_tunnel, printed(expected))
+  expect_run("- --min chord", input, printed(expected))
 }
 
 test "what's still free keeps a range, which may be narrower" with scenarios {
+  input = """
+    {wing}
+    prefer speed chord density
+    same viscosity
+    {tunnel_limits}
+    limit scale(density) >= 2
+    """
   expected = """
     Unitless combinations:
       Re = speed * chord * density / viscosity
@@ -970,10 +1016,18 @@ test "what's still free keeps a range, which may be narrower" with scenarios {
         35 <= speed <= 70 [m/s]
         2 <= scale(density) <= 4
     """
-  expect_run("- --max chord", roomy_tunnel + "limit scale(density) >= 2", printed(expected))
+  expect_run("- --max chord", input, printed(expected))
 }
 
 test "a drop's table gets the ends, and the verdict stays as it is" with scenarios {
+  input = """
+    {wing}
+    prefer speed chord density
+    same viscosity
+    scale chord = 1/4
+    limit speed <= 90 [m/s]
+    limit scale(density) <= 3
+    """
   expected = """
     Unitless combinations:
       Re = speed * chord * density / viscosity
@@ -994,10 +1048,18 @@ test "a drop's table gets the ends, and the verdict stays as it is" with scenari
       viscosity  given    1
       Re is dropped, and scales by 27/28 ~ 0.964286.
     """
-  expect_run("- --max speed --max density", tight_tunnel, printed(expected, exit_code: 1))
+  expect_run("- --max speed --max density", input, printed(expected, exit_code: 1))
 }
 
 test "an option with no end gets a note, in the quantities' order" with scenarios {
+  input = """
+    {wing}
+    prefer speed chord density
+    same viscosity
+    scale chord = 1/4
+    limit speed <= 90 [m/s]
+    limit scale(density) <= 3
+    """
   expected = """
     Unitless combinations:
       Re = speed * chord * density / viscosity
@@ -1018,7 +1080,7 @@ test "an option with no end gets a note, in the quantities' order" with scenario
       Note: --min speed has no effect here.
       Note: --max chord has no effect here.
     """
-  expect_run("- --drop Re --max chord --min speed --max density", tight_tunnel, printed(expected))
+  expect_run("- --drop Re --max chord --min speed --max density", input, printed(expected))
 }
 
 test "an end may be a root, and its quantity needn't be the free one" with scenarios {
@@ -1045,23 +1107,31 @@ test "an end may be a root, and its quantity needn't be the free one" with scena
 }
 
 test "if two ends compete, the one that's typed first wins" with scenarios {
+  input = """
+    {wing}
+    prefer speed chord density
+    same viscosity
+    {tunnel_limits}
+    """
   (arguments, chord, density) = each(
     ("- --min chord --min density", "min      7/36 ", "min      4\n"),
     ("- --min density --min chord", "min      1/2 ", "min      14/9 "),
     ("- --min speed --max lift", "solved   1/2 ", "solved   4\n"),
   )
   scenarios.run(main, autostart: false, () => {
-    report = run_command(arguments, input: roomy_tunnel).stdout
+    report = run_command(arguments, input: input).stdout
     expect report.contains("  chord      {chord}") and report.contains("  density    {density}")
   })
 }
 
-const roomy_tunnel_with_sound = """
-  {roomy_tunnel}quantity sound L / T
-  combination Ma = speed / sound
-  """
-
 test "a setting gets a note if it has no such end without the other options" with scenarios {
+  input = """
+    {wing}
+    {mach}
+    prefer speed chord density
+    same viscosity
+    {tunnel_limits}
+    """
   expected = """
     Unitless combinations:
       Re = speed * chord * density / viscosity
@@ -1083,10 +1153,17 @@ test "a setting gets a note if it has no such end without the other options" wit
         18/7 <= scale(Re) <= 18/7
       Note: --min speed gives way to the other options.
     """
-  expect_run("- --drop Re --min speed --max lift", roomy_tunnel_with_sound, printed(expected))
+  expect_run("- --drop Re --min speed --max lift", input, printed(expected))
 }
 
 test "a setting gets a note if it's short of its end, among the other notes" with scenarios {
+  input = """
+    {wing}
+    {mach}
+    prefer speed chord density
+    same viscosity
+    {tunnel_limits}
+    """
   expected = """
     Unitless combinations:
       Re = speed * chord * density / viscosity
@@ -1106,7 +1183,7 @@ test "a setting gets a note if it's short of its end, among the other notes" wit
       Note: --max viscosity has no effect here.
     """
   arguments = "- --max viscosity --min density --min chord --max lift"
-  expect_run(arguments, roomy_tunnel_with_sound, printed(expected))
+  expect_run(arguments, input, printed(expected))
 }
 
 test "a table keeps its warning if the ends happen to match what was dropped" with scenarios {
@@ -1160,19 +1237,31 @@ test "with no limit nothing has an end, and with no table there's no note" with 
 }
 
 test "an end needs a quantity's name, and only once" with scenarios {
+  input = """
+    {wing}
+    prefer speed chord density
+    same viscosity
+    {tunnel_limits}
+    """
   (arguments, message) = each(
     ("- --max chord --min chord", "--max and --min can name chord only once"),
     ("- --min speed --max chord --min speed", "--max and --min can name speed only once"),
     ("- --max span", "no quantity is named span"),
     ("- --drop Re --min Re", "no quantity is named Re"),
   )
-  expect_run(arguments, roomy_tunnel, refused(message))
+  expect_run(arguments, input, refused(message))
 }
 
 test "a limit on a model's value needs a real one" with scenarios {
-  lines = "limit speed <= 90 [m/s]\nlimit density <= 4\n"
+  input = """
+    {wing}
+    prefer speed chord density
+    same viscosity
+    limit speed <= 90 [m/s]
+    limit density <= 4
+    """
   message = "line 10: density needs a real value to compare this with"
-  expect_run("-", tunnel + lines, refused(message))
+  expect_run("-", input, refused(message))
 }
 
 test "a root without parentheses is refused" with scenarios {
@@ -1284,7 +1373,7 @@ test "bad input is refused" with scenarios {
 test "damaged input is answered or refused, with no crash or hang" (position: u16, new_byte: u8?) {
   text = """
     quantity force M L^(2/2) T^-2 = 1.5e13 [N]  # a comment
-    {wing}
+    {airflow}
     combination Re = speed length / (viscosity)
     model force = 2^0.5 * 1:3 [N]
     limit force >= 0.1 [N]
