@@ -8,6 +8,16 @@ fn expect_run(arguments: Str, input: Str, expected: CommandResult) {
   })
 }
 
+// For a test that looks at only a part of the report.
+fn report_of(arguments: Str, input: Str) -> Text {
+  var text = ""
+  scenarios.run(main, autostart: false, () => {
+    text = run_command(arguments, input: input).stdout
+  })
+
+  text
+}
+
 fn printed(lines: Str, exit_code: u8 = 0) -> CommandResult {
   CommandResult { exit_code, stdout: "{lines}\n" }
 }
@@ -240,10 +250,8 @@ test "a near miss says how near it is" with scenarios {
     scale speed = 0.223607
     same gravity
     """
-  scenarios.run(main, autostart: false, () => {
-    report = run_command("-", input: ship).stdout
-    expect report.contains("what is given scales it by 50000090449/50000000000 ~ 1 + 1.80898e-06.")
-  })
+  report = report_of("-", ship)
+  expect report.contains("what is given scales it by 50000090449/50000000000 ~ 1 + 1.80898e-06.")
 }
 
 test "if one drop isn't enough, the report says what else has to go" with scenarios {
@@ -567,12 +575,10 @@ test "nor does one that's left by the program's, and goes by the lines' order" w
     scale current = 1/5
     scale wind = 1/2
     """
-  scenarios.run(main, autostart: false, () => {
-    report = run_command("-", input: input).stdout
-    expect report.contains("Pi2 = {first}^2 / (length * gravity)")
-    expect report.contains(if first == "current" { "150   6      m" } else { "150   37.5   m" })
-    expect not report.contains("Warning")
-  })
+  report = report_of("-", input)
+  expect report.contains("Pi2 = {first}^2 / (length * gravity)")
+  expect report.contains(if first == "current" { "150   6      m" } else { "150   37.5   m" })
+  expect not report.contains("Warning")
 }
 
 test "a drop that ends a conflict may be out of reach" with scenarios {
@@ -849,23 +855,21 @@ test "the ranges come after the warning, and leave out what has no bound" with s
     same density viscosity
     limit speed >= 35
     """
-  scenarios.run(main, autostart: false, () => {
-    report = run_command("- --drop Re --drop Pi1", input: input).stdout
-    expect report.ends_with("""
-        sound      free     limited
-        angle      free     any
-        Re is dropped, and scales by 1/4 * scale(sound).
-        Pi1 is dropped, and scales by scale(angle).
-        Warning: the program chose Pi2, and another choice could give other settings.
-        Name the combinations that you mean to keep.
-        Within the limits, each taken alone:
-          lift >= 3000 [N]
-          speed >= 35 [m/s]
-          scale(sound) >= 0.5
-          scale(Re) >= 0.125
+  report = report_of("- --drop Re --drop Pi1", input)
+  expect report.ends_with("""
+      sound      free     limited
+      angle      free     any
+      Re is dropped, and scales by 1/4 * scale(sound).
+      Pi1 is dropped, and scales by scale(angle).
+      Warning: the program chose Pi2, and another choice could give other settings.
+      Name the combinations that you mean to keep.
+      Within the limits, each taken alone:
+        lift >= 3000 [N]
+        speed >= 35 [m/s]
+        scale(sound) >= 0.5
+        scale(Re) >= 0.125
 
-      """)
-  })
+    """)
 }
 
 test "a drop that's out of reach gets the warning if the program chose some of its set"
@@ -928,17 +932,15 @@ test "the verdict's set gets the warning only after a drop, and for its own memb
         """,
     ),
   )
-  scenarios.run(main, autostart: false, () => {
-    expect run_command(arguments, input: input).stdout.contains("""
-      Out of reach: no settings match within the limits.
-        These can't all hold:
-          Ma matches
-          Pi2 matches
-          lift <= 2000 [N], which would have to be 6000
-      {warning}
-      Dropping Ma
-      """)
-  })
+  expect report_of(arguments, input).contains("""
+    Out of reach: no settings match within the limits.
+      These can't all hold:
+        Ma matches
+        Pi2 matches
+        lift <= 2000 [N], which would have to be 6000
+    {warning}
+    Dropping Ma
+    """)
 }
 
 test "--max and --min give quantities the ends of their ranges" with scenarios {
@@ -1118,10 +1120,8 @@ test "if two ends compete, the one that's typed first wins" with scenarios {
     ("- --min density --min chord", "min      1/2 ", "min      14/9 "),
     ("- --min speed --max lift", "solved   1/2 ", "solved   4\n"),
   )
-  scenarios.run(main, autostart: false, () => {
-    report = run_command(arguments, input: input).stdout
-    expect report.contains("  chord      {chord}") and report.contains("  density    {density}")
-  })
+  report = report_of(arguments, input)
+  expect report.contains("  chord      {chord}") and report.contains("  density    {density}")
 }
 
 test "a setting gets a note if it has no such end without the other options" with scenarios {
