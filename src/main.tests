@@ -1,15 +1,16 @@
 // These tests run the real main on a simulated machine.
 import tasks
 import server/scenarios { CommandResult, run_command }
+import ./command/samples { mach, sphere, sphere_combinations, tunnel_limits, wing }
 
-fn expect_run(arguments: Str, input: Str, expected: CommandResult) {
+pub fn expect_run(arguments: Str, input: Str, expected: CommandResult) {
   scenarios.run(main, autostart: false, files: [("in", input)], () => {
     expect run_command(arguments, input: input) == expected
   })
 }
 
 // For a test that looks at only a part of the report.
-fn report_of(arguments: Str, input: Str) -> Text {
+pub fn report_of(arguments: Str, input: Str) -> Text {
   var text = ""
   scenarios.run(main, autostart: false, () => {
     text = run_command(arguments, input: input).stdout
@@ -18,176 +19,12 @@ fn report_of(arguments: Str, input: Str) -> Text {
   text
 }
 
-fn printed(lines: Str, exit_code: u8 = 0) -> CommandResult {
+pub fn printed(lines: Str, exit_code: u8 = 0) -> CommandResult {
   CommandResult { exit_code, stdout: "{lines}\n" }
 }
 
-fn refused(message: Str) -> CommandResult {
+pub fn refused(message: Str) -> CommandResult {
   CommandResult { exit_code: 2, stderr: "similitude: {message}\n" }
-}
-
-const sphere = """
-  quantity drag M L T^-2
-  quantity speed L/T
-  quantity length L
-  quantity density M L^-3
-  quantity viscosity M / (L T)
-  prefer speed length density
-
-  """
-
-const sphere_combinations = """
-  Unitless combinations:
-    Pi1 = speed * length * density / viscosity
-    Pi2 = drag / (speed^2 * length^2 * density)
-  """
-
-// A test of a wing begins with these, and then says for itself what's preferred and what's given.
-const wing = """
-  quantity lift M L T^-2 = 24000 [N]
-  quantity speed L / T = 70 [m/s]
-  quantity chord L = 1.6 [m]
-  quantity density M L^-3
-  quantity viscosity M / (L T)
-  combination Re = density speed chord / viscosity
-  """
-
-const mach = """
-  quantity sound L / T
-  combination Ma = speed / sound
-  """
-
-const tunnel_limits = """
-  limit speed <= 90 [m/s]
-  limit scale(density) <= 4
-  limit chord <= 0.8 [m]
-  """
-
-test "the combinations are listed, from a file or standard input" with scenarios {
-  expect_run(each("in", "-"), sphere, printed(sphere_combinations))
-}
-
-test "the engineer's own combinations keep their names and forms" with scenarios {
-  name = each("Re", "Pi1")
-  other = if name == "Pi1" { "Pi2" } else { "Pi1" }
-  expected = """
-    Unitless combinations:
-      {name} = viscosity / (speed * length * density)
-      {other} = drag / (speed^2 * length^2 * density)
-    """
-  own = "combination {name} = viscosity / density / speed / length"
-  expect_run("in", sphere + own, printed(expected))
-}
-
-test "exponents are small even where no two combinations improve each other" with scenarios {
-  input = """
-    quantity viscosity M / (L T)
-    quantity tension M / T^2
-    quantity gravity L / T^2
-    quantity chord L
-    quantity stiffness M L^3 / T^2
-    quantity torque M L^2 / T^2
-    quantity area L^2
-    prefer stiffness
-    """
-  expect_run("in", input, printed("""
-    Unitless combinations:
-      Pi1 = chord * torque / stiffness
-      Pi2 = tension * area / torque
-      Pi3 = chord^2 / area
-      Pi4 = viscosity^2 * gravity * chord / tension^2
-    """))
-}
-
-test "an unsuitable combination is refused" with scenarios {
-  (lines, message) = each(
-    ("combination A = speed / length", "line 7: A isn't unitless: its powers of time don't cancel"),
-    (
-      "quantity x 1\ncombination A = x^2\ncombination B = 1/x^3",
-      "line 9: B can be built from the combinations before it",
-    ),
-  )
-  expect_run("in", sphere + lines, refused(message))
-}
-
-test "a quantity that nothing cancels is pointed out" with scenarios {
-  pendulum = "quantity period T\nquantity mass M\nquantity length L\nquantity gravity L/T^2"
-  expect_run("in", pendulum, printed("""
-    Unitless combinations:
-      Pi1 = period^2 * gravity / length
-    Note: mass is in no combination, since nothing cancels its units.
-    """))
-}
-
-test "there may be no combinations" with scenarios {
-  expect_run("in", "quantity length L", printed("No combination of these quantities is unitless."))
-}
-
-test "a quarter-scale model in the same air needs four times the speed" with scenarios {
-  expect_run("in", sphere + "scale length = 1/4\nsame density viscosity", printed("""
-    {sphere_combinations}
-
-    Similar: with these settings, every required combination matches.
-      Quantity   Setting  Scale (model/real)
-      drag       solved   1
-      speed      solved   4
-      length     given    1/4 ~ 0.25
-      density    given    1
-      viscosity  given    1
-    """))
-}
-
-test "if too little is given, some settings are free and others depend on them" with scenarios {
-  expect_run("in", sphere + "scale length = 1/4\nsame viscosity", printed("""
-    {sphere_combinations}
-
-    Similar: with these settings, every required combination matches.
-      Quantity   Setting  Scale (model/real)
-      drag       solved   1/4 * scale(speed)
-      speed      free     any
-      length     given    1/4 ~ 0.25
-      density    solved   4 / scale(speed)
-      viscosity  given    1
-    """))
-}
-
-test "real values are scaled to the model's, and the tunnel's own values can be given"
-    with scenarios {
-  ship = """
-    quantity speed L/T = 12 [knots]
-    quantity length L = 100 [m]
-    quantity gravity L/T^2
-    quantity density M/L^3 = 1025
-    quantity drag M L/T^2 = 4.1e5 [N]
-    prefer speed length density
-    model length = 5 [m]
-    model density = 1000
-    same gravity
-    """
-  expected = """
-    Unitless combinations:
-      Pi1 = speed^2 / (length * gravity)
-      Pi2 = speed^2 * length^2 * density / drag
-
-    Similar: with these settings, every required combination matches.
-      Quantity  Setting  Scale (model/real)       Real    Model    Unit
-      speed     solved   (1/20)^(1/2) ~ 0.223607  12      2.68328  knots
-      length    given    1/20 ~ 0.05              100     5        m
-      gravity   given    1
-      density   given    40/41 ~ 0.97561          1025    1000
-      drag      solved   1/8200 ~ 0.000121951     410000  50       N
-    """
-  expect_run("in", ship, printed(expected))
-}
-
-test "a model with nothing to match isn't called similar" with scenarios {
-  expect_run("in", "quantity length L\nscale length = 2", printed("""
-    No combination of these quantities is unitless.
-
-    No combination is required, so nothing ties the model to the real thing.
-      Quantity  Setting  Scale (model/real)
-      length    given    2
-    """))
 }
 
 const airflow = """
