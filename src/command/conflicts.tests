@@ -66,6 +66,32 @@ test "a near miss says how near it is" with scenarios {
   expect report.contains("what is given scales it by 50000090449/50000000000 ~ 1 + 1.80898e-06.")
 }
 
+test "a near miss is shown in the conflict, and again once it's dropped" with scenarios {
+  input = """
+    quantity span L
+    quantity chord L
+    combination AR = span / chord
+    scale span = 0.3333333
+    scale chord = 1/3
+    """
+  expected = """
+    Unitless combinations:
+      AR = span / chord
+
+    Not similar: the required combinations can't all match.
+      AR can't match:
+        AR = span / chord
+        This has to scale by 1, but what is given scales it by 9999999/10000000 ~ 1 - 1e-07.
+
+    Dropping AR would allow:
+      Quantity  Setting  Scale (model/real)
+      span      given    3333333/10000000 ~ 0.333333
+      chord     given    1/3 ~ 0.333333
+      AR is dropped, and scales by 9999999/10000000 ~ 1 - 1e-07.
+    """
+  expect_run("-", input, printed(expected, exit_code: 1))
+}
+
 test "if one drop isn't enough, the report says what else has to go" with scenarios {
   expect_run(
     "in",

@@ -200,6 +200,27 @@ test "with no limit nothing has an end, and with no table there's no note" with 
     """))
 }
 
+test "a setting that a drop leaves free has no end without a limit" with scenarios {
+  input = """
+    quantity speed L/T = 70 [m/s]
+    quantity sound L/T
+    combination Ma = speed / sound
+    scale sound = 1/2
+    """
+  expected = """
+    Unitless combinations:
+      Ma = speed / sound
+
+    No combination is required, so nothing ties the model to the real thing.
+      Quantity  Setting  Scale (model/real)  Real  Model  Unit
+      speed     free     any                 70    any    m/s
+      sound     given    1/2 ~ 0.5
+      Ma is dropped, and scales by 2 * scale(speed).
+      Note: --max speed has no effect here.
+    """
+  expect_run("- --drop Ma --max speed", input, printed(expected))
+}
+
 test "a setting gets a note if it has no such end without the other options" with scenarios {
   input = """
     {wing}

@@ -63,6 +63,30 @@ test "a range with no six-digit number in it is written exactly" with scenarios 
   expect_run("-", input, printed(expected))
 }
 
+test "only the end of a range that's too extreme to round is written exactly" with scenarios {
+  input = """
+    quantity area L^2
+    quantity span L
+    prefer span
+    combination Shape = area / span^2
+    limit scale(span) >= 1/3
+    limit scale(span) <= 1e200
+    """
+  expected = """
+    Unitless combinations:
+      Shape = area / span^2
+
+    Similar: with these settings, every required combination matches.
+      Quantity  Setting  Scale (model/real)
+      area      solved   scale(span)^2
+      span      free     limited
+      Within the limits, each taken alone:
+        0.111112 <= scale(area) <= 10^400
+        0.333334 <= scale(span) <= 1e+200
+    """
+  expect_run("-", input, printed(expected))
+}
+
 test "the ranges come after the warning, and leave out what has no bound" with scenarios {
   input = """
     {wing}
@@ -289,6 +313,44 @@ test "the advice on what else has to go leaves the limits aside" with scenarios 
 
     Dropping Fr isn't enough:
       Re and Ma can't match together.
+      It would be if Ma went too, limits aside.
+    """
+  expect_run("-", input, printed(expected, exit_code: 1))
+}
+
+test "conflicts are reported even if what's given breaks a limit" with scenarios {
+  input = """
+    quantity speed L/T = 70 [m/s]
+    quantity sound L/T
+    quantity span L
+    quantity chord L
+    combination Ma = speed / sound
+    combination AR = span / chord
+    model speed = 35 [m/s]
+    same sound
+    scale span = 1/5
+    scale chord = 1/4
+    limit speed <= 30 [m/s]
+    """
+  expected = """
+    Unitless combinations:
+      Ma = speed / sound
+      AR = span / chord
+
+    Not similar: the required combinations can't all match.
+      Ma can't match:
+        Ma = speed / sound
+        This has to scale by 1, but what is given scales it by 1/2 ~ 0.5.
+      AR can't match:
+        AR = span / chord
+        This has to scale by 1, but what is given scales it by 4/5 ~ 0.8.
+
+    Dropping Ma isn't enough:
+      AR can't match.
+      It would be if AR went too, limits aside.
+
+    Dropping AR isn't enough:
+      Ma can't match.
       It would be if Ma went too, limits aside.
     """
   expect_run("-", input, printed(expected, exit_code: 1))

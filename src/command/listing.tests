@@ -50,6 +50,16 @@ test "an unsuitable combination is refused" with scenarios {
   expect_run("in", sphere + lines, refused(message))
 }
 
+test "a power of an earlier combination is refused" with scenarios {
+  input = """
+    quantity speed L/T
+    quantity sound L/T
+    combination Ma = speed / sound
+    combination Cauchy = speed^2 / sound^2
+    """
+  expect_run("-", input, refused("line 4: Cauchy can be built from the combinations before it"))
+}
+
 test "a quantity that nothing cancels is pointed out" with scenarios {
   pendulum = "quantity period T\nquantity mass M\nquantity length L\nquantity gravity L/T^2"
   expect_run("in", pendulum, printed("""

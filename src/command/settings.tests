@@ -60,6 +60,27 @@ test "real values are scaled to the model's, and the tunnel's own values can be 
   expect_run("in", ship, printed(expected))
 }
 
+test "a dimension may have a fractional power" with scenarios {
+  input = """
+    quantity n T L^(-1/3) = 0.03
+    quantity depth L = 8 [m]
+    quantity gravity L/T^2
+    scale depth = 1:64
+    same gravity
+    """
+  expected = """
+    Unitless combinations:
+      Pi1 = n^6 * gravity^3 / depth
+
+    Similar: with these settings, every required combination matches.
+      Quantity  Setting  Scale (model/real)  Real  Model  Unit
+      n         solved   1/2 ~ 0.5           0.03  0.015
+      depth     given    1/64 ~ 0.015625     8     0.125  m
+      gravity   given    1
+    """
+  expect_run("-", input, printed(expected))
+}
+
 test "a model with nothing to match isn't called similar" with scenarios {
   expect_run("in", "quantity length L\nscale length = 2", printed("""
     No combination of these quantities is unitless.

@@ -3,6 +3,17 @@ import server/scenarios
 import ../main { expect_run, printed, refused }
 import ./samples { wing }
 
+test "a file may mix its line endings" with scenarios {
+  input = "quantity period T\r\nquantity mass M  # the bob\r"
+    + "quantity length L\nquantity gravity L/T^2\r\n"
+  expected = """
+    Unitless combinations:
+      Pi1 = period^2 * gravity / length
+    Note: mass is in no combination, since nothing cancels its units.
+    """
+  expect_run("- --max period", input, printed(expected))
+}
+
 test "a factor in parentheses multiplies what comes before it" with scenarios {
   input = """
     quantity speed L/T
@@ -96,6 +107,16 @@ test "a refusal shows the character that can't be read" with scenarios {
     ("quantity area L²", "can't read `²` (U+00B2): expected the end"),
   )
   expect_run("-", "quantity speed L / T\n{line}\n", refused("line 2: {message}"))
+}
+
+test "a scale can't be given twice, even if the lines agree" with scenarios {
+  input = """
+    quantity chord L = 1.6 [m]
+    quantity span L
+    scale chord = 1/4
+    model chord = 0.4 [m]
+    """
+  expect_run("-", input, refused("line 4: the model's chord is given twice"))
 }
 
 test "a limit on a model's value needs a real one" with scenarios {
