@@ -1,6 +1,6 @@
 import ./display
-import ./helpers { limit_of, scale_of, setup_of }
-import ./limit { Limit, Side }
+import ./helpers { DrawnLimit, Exponent, limit_of, limits_of, scale_of, setup_of }
+import ./limit { Limit }
 import ./vector { Vector, vector_of }
 
 data Pursued { solved: Model, region: Region, met: List<Goal> }
@@ -58,21 +58,17 @@ test "a goal with no end waits for a later one to bound it" {
   expect both?.met == [most(chord), most(speed)]
 }
 
-type Exponent = Int where -2 <= it <= 2
-data Drawn { exponents: [Exponent; 4], side: Side, sixes: Exponent }
-
 test "a goal that's met can go no further, and one that isn't has no end" (
   combination: [Exponent; 4],
-  drawn: [Drawn; 4],
+  drawn: [DrawnLimit; 4],
   ends: [End?; 4],
   first: u8,
 ) {
-  limits = drawn.map(each => limit_of(each.exponents.map(n => Int(n)), each.side, "6^{each.sixes}"))
   goals = List
     .filled_by(4, at => (at + Int(first)) % 4)
     .filter_map(at => ends[at].map(end => Goal { at, end }))
   required: List<Vector> = [vector_of(combination.map(n => Int(n)))]
-  var setup = Setup { ..setup_of(["?", "?", "?", "?"]), limits }
+  var setup = Setup { ..setup_of(["?", "?", "?", "?"]), limits: limits_of(drawn) }
   found = pursued(Setup { ..setup, goals }, required) else return
 
   for goal in found.met {

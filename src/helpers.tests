@@ -30,3 +30,12 @@ pub fn limit_of(exponents: [Int], side: Side, bound: Str) -> Limit {
     real: Scale.one(),
   }
 }
+
+pub type Exponent = Int where -2 <= it <= 2
+
+// A limit on four quantities, for a test to draw. Its bound is a power of 6.
+pub data DrawnLimit { exponents: [Exponent; 4], side: Side, sixes: Exponent }
+
+pub fn limits_of(drawn: [DrawnLimit]) -> List<Limit> {
+  drawn.map(each => limit_of(each.exponents.map(n => Int(n)), each.side, "6^{each.sixes}"))
+}

@@ -1,6 +1,5 @@
 import ./display
-import ./helpers { limit_of, scale_of, setup_of }
-import ./limit { Side }
+import ./helpers { DrawnLimit, limit_of, limits_of, scale_of, setup_of }
 import ./model
 import ./vector { vector_of }
 
@@ -37,17 +36,18 @@ test "a value exactly on its limit is within it, and one just past it isn't" {
   expect shortfall_in(wing_within("3.{"1".repeat(400)}"), [mach, reynolds]) is not none
 }
 
-type Exponent = Int where -2 <= it <= 2
 type Weight = Int where -1 <= it <= 1
-data Drawn { exponents: [Weight; 4], side: Side, sixes: Exponent }
 
 test "a shortfall can't hold, but could without any member, or with any one bound moved" (
   combinations: [[Weight; 4]; 2],
-  drawn: [Drawn; 4],
+  drawn: [DrawnLimit; 4],
   is_given: Bool,
 ) {
-  limits = drawn.map(each => limit_of(each.exponents.map(n => Int(n)), each.side, "6^{each.sixes}"))
-  setup = Setup { ..setup_of(["?", "?", "?", if is_given { "2" } else { "?" }]), limits }
+  setup = Setup {
+    ..setup_of(["?", "?", "?", if is_given { "2" } else { "?" }]),
+    limits: limits_of(drawn),
+  }
+
   all = combinations.map(row => vector_of(row.map(n => Int(n))))
   if model.solve(setup, all) is none { return }
   shortfall = shortfall_in(setup, all) else return
