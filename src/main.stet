@@ -5,6 +5,7 @@ import system
 import ./experiment { Experiment, Mistake }
 import ./goal { End, Goal }
 import ./limit { keeps_limits }
+import ./listing
 import ./report
 import ./scale { Scale }
 import ./study { is_faithful, is_similar, listed_stand_for_all }
@@ -65,7 +66,7 @@ fn answer_for(described: Experiment, dropped_names: [Text], goals: [Goal]) -> An
   claim if described.own_combinations.is_empty() and dropped_names.is_empty() { succeeds }
 
   // The exit code says whether a similar model exists within the limits.
-  claim if succeeds and has_verdict and study.combinations_of(described) returns all {
+  claim if succeeds and has_verdict and listing.combinations_of(described) returns all {
     is_possible = any scales: List<Scale> {
       is_similar(scales, givens, all, dropped_names) and keeps_limits(scales, limits)
     }
@@ -82,7 +83,7 @@ fn answer_for(described: Experiment, dropped_names: [Text], goals: [Goal]) -> An
     result.exit_code == if is_possible { 0 } else { exit_not_similar }
   }
 
-  all = study.combinations_of(described)
+  all = listing.combinations_of(described)
   prove every scales: List<Scale> {
     is_similar(scales, givens, all, []) == is_faithful(scales, givens, described.quantities)
   } by {

@@ -6,10 +6,11 @@ import ./display
 import ./experiment { Experiment, Measurement, Quantity }
 import ./formula { Factor }
 import ./goal { End }
+import ./listing { Combination }
 import ./ratio { Ratio }
 import ./reach { Range, Shortfall }
 import ./scale { Scale }
-import ./study { Alternative, Combination, Ranges, Settings, Trial }
+import ./study { Alternative, Ranges, Settings, Trial }
 
 pub fn combinations_section(experiment: Experiment, all: [Combination]) -> Text {
   if all.is_empty() { return "No combination of these quantities is unitless.\n" }
