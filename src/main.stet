@@ -8,7 +8,8 @@ import ./limit { keeps_limits }
 import ./listing
 import ./report
 import ./scale { Scale }
-import ./study { is_faithful, is_similar, listed_stand_for_all }
+import ./similarity { is_faithful, is_similar, listed_stand_for_all }
+import ./study
 
 // Finds the unitless combinations that govern an experiment, and a scale model's settings.
 data Options {

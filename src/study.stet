@@ -1,16 +1,13 @@
 // Tries to match the combinations that the engineer requires.
 import ./conflicts { Conflict, is_real }
-import ./experiment { Quantity, has_no_units }
-import ./gauge { Gauge }
 import ./goal { Goal, agree_at, can_have, giving_way, meet_goals }
 import ./limit { Limit, keeps_limits }
 import ./listing { Combination, vectors_of }
-import ./model { Model, Setup, all_match, keeps_givens }
+import ./model { Model, Setup, keeps_givens }
 import ./reach { Range, Shortfall, can_keep }
-import ./scale { Scale, fits_all, multiply_to_one, readings }
-import ./vector { Numbers, Vector, can_be_built, cancels, cancels_what_is_built, entry, numbers_of }
-
-part proofs/study
+import ./scale { Scale, multiply_to_one }
+import ./similarity { is_in_reach, is_similar, similar_just_if_required_match }
+import ./vector { entry }
 
 // There's an item for each quantity, and one for each combination that's dropped.
 pub data Ranges { quantities: List<Range?>, dropped: List<Range?> }
@@ -29,39 +26,6 @@ pub data Settings {
 pub type Outcome = similar(Settings) | not_similar(List<Conflict>) | out_of_reach(Shortfall)
 
 pub data Trial { required: List<Combination>, dropped: List<Combination>, outcome: Outcome }
-
-// Whether the scales keep what was given, and match each combination that wasn't dropped.
-pub spec fn is_similar(
-  scales: [Scale],
-  givens: [Scale?],
-  all: [Combination],
-  dropped_names: [Text],
-) -> Bool {
-  keeps_givens(scales, givens) and every each in all {
-    dropped_names.has(each.name) or multiply_to_one(scales, each.exponents)
-  }
-}
-
-// Whether the scales keep what was given, and leave every unitless product as it is in the real
-// thing. This is what similar means to the engineer, and it doesn't depend on any list of
-// combinations.
-pub spec fn is_faithful(scales: [Scale], givens: [Scale?], quantities: [Quantity]) -> Bool {
-  keeps_givens(scales, givens) and every product: Vector {
-    if has_no_units(quantities, numbers_of(product)) { multiply_to_one(scales, product) }
-  }
-}
-
-// Whether some similar model keeps every limit.
-pub spec fn is_in_reach(
-  givens: [Scale?],
-  limits: [Limit],
-  all: [Combination],
-  dropped_names: [Text],
-) -> Bool {
-  any scales: List<Scale> {
-    is_similar(scales, givens, all, dropped_names) and keeps_limits(scales, limits)
-  }
-}
 
 // Whether all that a trial tells the engineer is true.
 pub spec fn is_sound(

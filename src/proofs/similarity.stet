@@ -1,5 +1,5 @@
 // Why it's enough to match the combinations that are listed.
-part of study
+part of similarity
 
 pub proof fn listed_stand_for_all(
   scales: [Scale],
@@ -28,7 +28,7 @@ pub proof fn listed_stand_for_all(
   }
 }
 
-proof fn similar_just_if_required_match(
+pub proof fn similar_just_if_required_match(
   givens: [Scale?],
   all: [Combination],
   dropped_names: [Text],
