@@ -11,6 +11,7 @@ import ./ratio { Ratio }
 import ./reach { Range, Shortfall }
 import ./scale { Scale }
 import ./study { Alternative, Ranges, Settings, Trial }
+import ./warning { to_warn_about }
 
 pub fn combinations_section(experiment: Experiment, all: [Combination]) -> Text {
   if all.is_empty() { return "No combination of these quantities is unitless.\n" }
@@ -35,7 +36,7 @@ pub fn trial_section(experiment: Experiment, trial: Trial) -> Text {
     :similar(found) => "{verdict(trial)}\n{indented(settings(experiment, trial, found))}"
     :not_similar(conflicts) => {
       explanations = conflicts.map(conflict => explanation(experiment, trial, conflict))
-      text = explanations.join("") + warning(trial)
+      text = explanations.join("") + warning_text(trial)
       "Not similar: the required combinations can't all match.\n{indented(text)}"
     }
     :out_of_reach(shortfall) =>
@@ -55,7 +56,7 @@ pub fn alternative_section(experiment: Experiment, alternative: Alternative) -> 
       for conflict in conflicts { text += "  {summary(trial, conflict)}.\n" }
       proviso = if experiment.limits.is_empty() { "" } else { ", limits aside" }
       text += "  It would be if {listed(trial.enough_to_drop())} went too{proviso}.\n"
-      text + indented(warning(trial))
+      text + indented(warning_text(trial))
     }
     :out_of_reach(shortfall) =>
       "Dropping {alternative.name} is out of reach:\n{indented(cant_hold(trial, shortfall))}"
@@ -95,7 +96,7 @@ fn settings(experiment: Experiment, trial: Trial, found: Settings) -> Text {
     text += "{combination.name} is dropped, and scales by {distortion}.\n"
   }
 
-  text += warning(trial) + ranges_text(experiment, trial, ranges)
+  text += warning_text(trial) + ranges_text(experiment, trial, ranges)
   for goal in (copy unmet + gave_way).sorted_by(each => each.at) {
     fate = if unmet.has(goal) { "has no effect here" } else { "gives way to the other options" }
     text += "Note: --{goal.end.name} {experiment.quantities[goal.at].name} {fate}.\n"
@@ -104,8 +105,8 @@ fn settings(experiment: Experiment, trial: Trial, found: Settings) -> Text {
   text
 }
 
-fn warning(trial: Trial) -> Text {
-  chosen = trial.to_warn_about()
+fn warning_text(trial: Trial) -> Text {
+  chosen = to_warn_about(trial)
   if chosen.is_empty() { return "" }
   """
     Warning: the program chose {listed(names_of(chosen))}, and another choice could give other settings.
@@ -208,7 +209,7 @@ fn cant_hold(trial: Trial, shortfall: Shortfall) -> Text {
     text += "  {missed.limit.text}, which would have to be {bound}\n"
   }
 
-  text + warning(trial)
+  text + warning_text(trial)
 }
 
 fn names_of(combinations: [Combination]) -> List<Text> { combinations.map(each => each.name) }

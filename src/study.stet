@@ -5,7 +5,7 @@ import ./limit { Limit, keeps_limits }
 import ./listing { Combination, vectors_of }
 import ./model { Model, Setup, keeps_givens }
 import ./reach { Range, Shortfall, can_keep }
-import ./scale { Scale, multiply_to_one }
+import ./scale { Scale }
 import ./similarity { is_in_reach, is_similar, similar_just_if_required_match }
 import ./vector { entry }
 
@@ -118,7 +118,7 @@ fn apply_limits(setup: Setup, solved: Model, dropped: [Combination]) -> Outcome 
 }
 
 // Whether a conflict or the shortfall has the required combination at this position.
-spec fn Outcome.blames(self, at: Int) -> Bool {
+pub spec fn Outcome.blames(self, at: Int) -> Bool {
   match self {
     :similar(_) => false
     :not_similar(found) => any conflict in found { entry(conflict.weights, at) != 0 }
@@ -127,7 +127,7 @@ spec fn Outcome.blames(self, at: Int) -> Bool {
 }
 
 // Returns the combinations that are in the trial's conflicts or its shortfall, in the list's order.
-fn Trial.in_the_way(self) -> List<Combination> {
+pub fn Trial.in_the_way(self) -> List<Combination> {
   positions = match @outcome {
     :similar(_) => []
     :not_similar(found) => found.flat_map(conflict => conflict.members())
@@ -135,34 +135,6 @@ fn Trial.in_the_way(self) -> List<Combination> {
   }
 
   List.filled_by(@required.size, at => at).filter(at => positions.has(at)).map(at => @required[at])
-}
-
-// Returns the combinations that the program chose, if another choice could give another outcome.
-// It couldn't if none is dropped, or the dropped ones match too, since then every unitless product
-// has to. A match that only the goals bring about doesn't count, as their ends rest on the choice.
-pub fn Trial.to_warn_about(self) -> List<Combination> {
-  claim if @outcome is :similar(settings) {
-    if every each in @dropped {
-      multiply_to_one(settings.without_goals.scales, each.exponents)
-    } {
-      result.is_empty()
-    } else {
-      result == @required.filter(each => each.is_programs_choice)
-    }
-  } else {
-    every each: Combination {
-      result.has(each)
-        == (not @dropped.is_empty()
-          and each.is_programs_choice
-          and any at, required in @required { required == each and @outcome.blames(at) })
-    }
-  }
-
-  if @dropped.is_empty() { return [] }
-  :similar(settings) = @outcome else return @in_the_way().filter(each => each.is_programs_choice)
-  scales = settings.without_goals.scales
-  if @dropped.all(each => scale.product(scales, each.exponents).is_one()) { return [] }
-  @required.filter(each => each.is_programs_choice)
 }
 
 // What would happen if one more combination were dropped.
