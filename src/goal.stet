@@ -1,6 +1,6 @@
 // Puts quantities at the ends of their ranges.
 import ./limit { keeps_limits }
-import ./model { Model, Setup, all_match, keeps_givens }
+import ./model { Model, Setup, all_match, keeps_givens, solve }
 import ./reach { can_keep }
 import ./region { Region }
 import ./scale { Scale }
@@ -25,34 +25,39 @@ pub spec fn can_have(goals: [Goal], solved: Model, setup: Setup) -> Bool {
   }
 }
 
+// A similar model, and the values of its free settings that keep every limit.
+pub data Leeway { model: Model, region: Region }
+
 // Gives each goal's quantity the exact scale at the end of its range, as a `scale` line would, and
-// returns the goals that had such an end. The region has to be the model's, and is kept so.
+// returns the goals that had such an end. That narrows the leeway.
 //
 // An earlier goal comes first. But one that has no end is tried again each time, since a quantity
 // that was unbounded may have a bound once another is settled.
-pub fn meet_goals(setup: Setup, edit solved: Model, edit region: Region) -> List<Goal> {
-  proved require keeps_givens(solved.scales, setup.givens)
-  proved require can_keep(setup.limits, setup.givens, solved.required)
-  claim solved.required == old solved.required and keeps_givens(solved.scales, setup.givens)
-  claim can_have(result, solved, setup)
+pub fn meet_goals(setup: Setup, edit leeway: Leeway) -> List<Goal> {
+  proved require keeps_givens(leeway.model.scales, setup.givens)
+  proved require can_keep(setup.limits, setup.givens, leeway.model.required)
+  claim leeway.model.required == old leeway.model.required
+  claim keeps_givens(leeway.model.scales, setup.givens)
+  claim can_have(result, leeway.model, setup)
   claim every goal in result { setup.goals.has(goal) }
-  claim if result.is_empty() { solved == old solved }
+  claim if result.is_empty() { leeway.model == old leeway.model }
 
-  var settled = copy setup, met = List<Goal>()
-  while first_end(setup.goals, settled.givens, solved, edit region) is some((goal, end)) {
-    invariant every at, given in setup.givens { given is none or settled.givens[at] == given }
-    invariant can_keep(setup.limits, settled.givens, solved.required)
+  var with_ends = copy setup, met = List<Goal>()
+  while first_end(setup.goals, with_ends.givens, edit leeway) is some((goal, end)) {
+    invariant every at, given in setup.givens { given is none or with_ends.givens[at] == given }
+    invariant can_keep(setup.limits, with_ends.givens, leeway.model.required)
     invariant every each in met {
       setup.goals.has(each)
-        and 0 <= each.at < settled.givens.size
-        and settled.givens[each.at] is not none
+        and 0 <= each.at < with_ends.givens.size
+        and with_ends.givens[each.at] is not none
     }
 
-    invariant if met.is_empty() { solved == old solved }
+    invariant if met.is_empty() { leeway.model == old leeway.model }
 
-    settled.givens[goal.at] = end
-    solved = model.solve(settled, solved.required) else panic("a range's end matches")
-    region = reach.within_limits(settled, solved) catch _ { panic("a range's end is in reach") }
+    with_ends.givens[goal.at] = end
+    model = solve(with_ends, leeway.model.required) else panic("a range's end matches")
+    region = reach.within_limits(with_ends, model) catch _ { panic("a range's end is in reach") }
+    leeway = Leeway { model, region }
     met.push(goal)
   }
 
@@ -61,41 +66,29 @@ pub fn meet_goals(setup: Setup, edit solved: Model, edit region: Region) -> List
 
 // Returns the first goal that has an end, and the scale there. One that was met has none, since its
 // quantity is given now.
-fn first_end(
-  goals: [Goal],
-  givens: [Scale?],
-  solved: Model,
-  edit region: Region,
-) -> (Goal, Scale)? {
+fn first_end(goals: [Goal], givens: [Scale?], edit leeway: Leeway) -> (Goal, Scale)? {
   claim if result is some((goal, _)) { goals.has(goal) and givens[goal.at] is none }
 
   for goal in goals {
-    scale = solved.scales[goal.at]
-    if givens[goal.at] is not none or not scale.has_unknowns() { continue }
-    if goal.end.within(edit region, scale) is some(found) { return (goal, found) }
+    if givens[goal.at] is not none or not leeway.model.scales[goal.at].has_unknowns() { continue }
+    if leeway.end_for(goal) is some(end) { return (goal, end) }
   }
 
   none
 }
 
-// Returns the met goals that aren't at the end of their whole range, or have no such end. The
-// region has to be that of `without_goals`.
-pub fn giving_way(
-  met: [Goal],
-  settled: Model,
-  without_goals: Model,
-  edit region: Region,
-) -> List<Goal> {
-  met.filter(goal => {
-    end = goal.end.within(edit region, without_goals.scales[goal.at]) else return true
-    not end.equals(settled.scales[goal.at])
-  })
+// Returns none if the goal's quantity is unbounded that way.
+fn Leeway.end_for(edit self, goal: Goal) -> Scale? {
+  match goal.end {
+    :max => @region.most(@model.scales[goal.at])
+    :min => @region.least(@model.scales[goal.at])
+  }
 }
 
-// Returns none if the scale is unbounded that way.
-fn End.within(self, edit region: Region, scale: Scale) -> Scale? {
-  match self {
-    :max => region.most(scale)
-    :min => region.least(scale)
-  }
+// Returns the met goals that aren't at the end of their whole range, or have no such end.
+pub fn giving_way(met: [Goal], at_ends: Model, edit whole: Leeway) -> List<Goal> {
+  met.filter(goal => {
+    end = whole.end_for(goal) else return true
+    not end.equals(at_ends.scales[goal.at])
+  })
 }

@@ -3,14 +3,15 @@ import ./helpers { DrawnLimit, Exponent, limit_of, limits_of, scale_of, setup_of
 import ./limit { Limit }
 import ./vector { Vector, vector_of }
 
-data Pursued { solved: Model, region: Region, met: List<Goal> }
+data Pursued { solved: Model, met: List<Goal> }
 
 // Returns none if there's no similar model within the limits.
 fn pursued(setup: Setup, required: [Vector]) -> Pursued? {
-  var solved = try model.solve(setup, required)
-  var region = reach.within_limits(setup, solved) catch _ { return none }
-  met = meet_goals(setup, edit solved, edit region)
-  Pursued { solved, region, met }
+  model = try solve(setup, required)
+  region = reach.within_limits(setup, model) catch _ { return none }
+  var leeway = Leeway { model, region }
+  met = meet_goals(setup, edit leeway)
+  Pursued { solved: leeway.model, met }
 }
 
 const speed = 0

@@ -1,6 +1,6 @@
 // Tries to match the combinations that the engineer requires.
 import ./conflicts { Conflict, is_real }
-import ./goal { Goal, agree_at, can_have, giving_way, meet_goals }
+import ./goal { Goal, Leeway, agree_at, can_have, giving_way, meet_goals }
 import ./limit { Limit, keeps_limits }
 import ./listing { Combination, vectors_of }
 import ./model { Model, Setup, keeps_givens }
@@ -100,21 +100,18 @@ fn apply_limits(setup: Setup, solved: Model, dropped: [Combination]) -> Outcome 
     })
   }
 
-  var whole_region = reach.within_limits(setup, solved) catch shortfall {
-    return :out_of_reach(shortfall)
-  }
-
-  var settled = copy solved, region = copy whole_region
-  met = meet_goals(setup, edit settled, edit region)
-  gave_way = giving_way(met, settled, solved, edit whole_region)
-  distortions = dropped.map(each => scale.product(settled.scales, each.exponents))
+  region = reach.within_limits(setup, solved) catch shortfall { return :out_of_reach(shortfall) }
+  var whole = Leeway { model: solved, region }, narrowed = copy whole
+  met = meet_goals(setup, edit narrowed)
+  gave_way = giving_way(met, narrowed.model, edit whole)
+  distortions = dropped.map(each => scale.product(narrowed.model.scales, each.exponents))
   ranges = Ranges {
-    quantities: settled.scales.map(each => reach.range_of(each, edit region)),
-    dropped: distortions.map(each => reach.range_of(each, edit region)),
+    quantities: narrowed.model.scales.map(each => reach.range_of(each, edit narrowed.region)),
+    dropped: distortions.map(each => reach.range_of(each, edit narrowed.region)),
   }
 
   unmet = setup.goals.filter(each => not met.has(each))
-  :similar(Settings { model: settled, without_goals: solved, ranges, met, gave_way, unmet })
+  :similar(Settings { model: narrowed.model, without_goals: solved, ranges, met, gave_way, unmet })
 }
 
 // Whether a conflict or the shortfall has the required combination at this position.
