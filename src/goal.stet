@@ -85,10 +85,55 @@ fn Leeway.end_for(edit self, goal: Goal) -> Scale? {
   }
 }
 
-// Returns the met goals that aren't at the end of their whole range, or have no such end.
-pub fn giving_way(met: [Goal], at_ends: Model, edit whole: Leeway) -> List<Goal> {
-  met.filter(goal => {
-    end = whole.end_for(goal) else return true
-    not end.equals(at_ends.scales[goal.at])
-  })
+pub type Fate =
+  | at_its_end  // of its whole range
+  | gave_way    // met, but only within what the other goals left
+  | no_effect   // its quantity has no such end here
+
+// A goal, and what became of it in one table.
+pub data Attempt { goal: Goal, fate: Fate }
+
+// Returns the goal, if a table is to mark its quantity `max` or `min`.
+pub fn goal_met(attempt: Attempt?) -> Goal? {
+  Attempt { goal, fate } = try attempt
+  if fate is :no_effect { none } else { goal }
+}
+
+pub spec fn goals_met(attempts: [Attempt?]) -> List<Goal> {
+  attempts.filter_map(attempt => goal_met(attempt))
+}
+
+// Returns an item for each quantity, which is none if it has no goal. `whole` is the leeway before
+// any goal was met, and `at_ends` is the model after.
+pub fn attempts_at(
+  goals: [Goal],
+  met: [Goal],
+  at_ends: Model,
+  edit whole: Leeway,
+) -> List<Attempt?> {
+  claim every goal in goals_met(result) { met.has(goal) }
+  claim every at, each in result {
+    if each is some(attempt) { attempt.goal.at == at }
+  }
+
+  var attempts: List<Attempt?> = at_ends.scales.map(_ => none)
+  for goal in goals {
+    invariant every at, each in attempts {
+      if each is some(attempt) {
+        attempt.goal.at == at and (attempt.fate is :no_effect or met.has(attempt.goal))
+      }
+    }
+
+    fate: Fate = if not met.has(goal) {
+      :no_effect
+    } else if whole.end_for(goal) is some(end) and end.equals(at_ends.scales[goal.at]) {
+      :at_its_end
+    } else {
+      :gave_way
+    }
+
+    attempts[goal.at] = Attempt { goal, fate }
+  }
+
+  attempts
 }

@@ -59,6 +59,7 @@ pub fn range_of(scale: Scale, edit region: Region) -> Range? {
 
 // Returns the free settings that keep every limit, or fails with a Shortfall if there are none.
 pub fn within_limits(setup: Setup, model: Model) -> Region {
+  proved require keeps_givens(model.scales, setup.givens)
   claim if succeeds { can_keep(setup.limits, setup.givens, model.required) }
   claim if fails Shortfall(shortfall) {
     shortfall.cant_hold(setup.givens, model.required)
@@ -70,6 +71,9 @@ pub fn within_limits(setup: Setup, model: Model) -> Region {
   ) catch Empty { members } {
     fail shortfall_of(members.map(at => setup.limits[at]), setup.givens, model.required)
   }
+
+  // With no limits, the model's own settings show that it's in reach.
+  if setup.limits.is_empty() { return region }
 
   scales =
     List.filled_by(setup.givens.size, at => setup.givens[at] else region.sample(model.scales[at]))

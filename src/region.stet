@@ -61,7 +61,7 @@ pub fn Region.sample(self, scale: Scale) -> Scale { @value_of(scale, @target_row
 // Returns the most that the scale can be, or none if it can be as large as you like. This moves to
 // another corner, which is usually a good start for the next question.
 pub fn Region.most(edit self, scale: Scale) -> Scale? {
-  if not unknowns_in(scale).all(name => @unknowns.has(name)) { return none }
+  if not @has_unknowns_of(scale) { return none }
   var target = @target_row(scale)
   if target.weights[@rooms.size..@target_column()].any(weight => not weight.is_zero()) {
     return none
@@ -77,7 +77,13 @@ pub fn Region.most(edit self, scale: Scale) -> Scale? {
 }
 
 pub fn Region.least(edit self, scale: Scale) -> Scale? {
+  if not @has_unknowns_of(scale) { return none }  // This saves inverting a long scale.
   Scale.one().divided_by(try @most(Scale.one().divided_by(scale)))
+}
+
+// An unknown that isn't the region's can have any value.
+fn Region.has_unknowns_of(self, scale: Scale) -> Bool {
+  unknowns_in(scale).all(name => @unknowns.has(name))
 }
 
 fn Region.target_column(self) -> Int { @rooms.size + @unknowns.size }

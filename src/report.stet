@@ -5,7 +5,7 @@ import ./conflicts { Conflict }
 import ./display
 import ./experiment { Experiment, Measurement, Quantity }
 import ./formula { Factor }
-import ./goal { End }
+import ./goal { Attempt, End, goal_met }
 import ./listing { Combination }
 import ./ratio { Ratio }
 import ./reach { Range, Shortfall }
@@ -75,7 +75,7 @@ fn verdict(trial: Trial) -> Text {
 }
 
 fn settings(experiment: Experiment, trial: Trial, found: Settings) -> Text {
-  Settings { model, ranges, met, gave_way, unmet, .. } = found
+  Settings { model, ranges, attempts, .. } = found
   var heading: List<Text> = ["Quantity", "Setting", "Scale (model/real)"]
   if experiment.quantities.any(quantity => quantity.real is not none) {
     heading += ["Real", "Model", "Unit"]
@@ -84,7 +84,7 @@ fn settings(experiment: Experiment, trial: Trial, found: Settings) -> Text {
   var rows: List<List<Text>> = [heading]
   for at, quantity in experiment.quantities {
     is_limited = ranges.quantities[at] is not none
-    end = met.first_where(goal => goal.at == at)?.end
+    end = goal_met(attempts[at])?.end
     rows.push(
       settings_row(quantity, model.scales[at], end, is_free: model.free.has(at), is_limited)
     )
@@ -97,9 +97,15 @@ fn settings(experiment: Experiment, trial: Trial, found: Settings) -> Text {
   }
 
   text += warning_text(trial) + ranges_text(experiment, trial, ranges)
-  for goal in (copy unmet + gave_way).sorted_by(each => each.at) {
-    fate = if unmet.has(goal) { "has no effect here" } else { "gives way to the other options" }
-    text += "Note: --{goal.end.name} {experiment.quantities[goal.at].name} {fate}.\n"
+  for attempt in attempts {
+    Attempt { goal, fate } = attempt else continue
+    remark = match fate {
+      :at_its_end => continue
+      :gave_way => "gives way to the other options"
+      :no_effect => "has no effect here"
+    }
+
+    text += "Note: --{goal.end.name} {experiment.quantities[goal.at].name} {remark}.\n"
   }
 
   text

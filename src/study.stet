@@ -1,6 +1,6 @@
 // Tries to match the combinations that the engineer requires.
 import ./conflicts { Conflict, is_real }
-import ./goal { Goal, Leeway, agree_at, can_have, giving_way, meet_goals }
+import ./goal { Attempt, Leeway, agree_at, attempts_at, can_have, goals_met, meet_goals }
 import ./limit { Limit, keeps_limits }
 import ./listing { Combination, vectors_of }
 import ./model { Model, Setup, keeps_givens }
@@ -17,9 +17,7 @@ pub data Settings {
   model: Model,
   without_goals: Model,
   ranges: Ranges,
-  met: List<Goal> = [],
-  gave_way: List<Goal> = [],  // met, but only within what the other goals left
-  unmet: List<Goal>,          // their quantities have no such end here
+  attempts: List<Attempt?>,  // one for each quantity
 }
 
 // The combinations in a conflict or a shortfall are positions in its trial's `required`.
@@ -43,7 +41,7 @@ pub spec fn is_sound(
         and any scales: List<Scale> {
           is_similar(scales, givens, all, dropped_names)
             and keeps_limits(scales, limits)
-            and agree_at(settings.met, scales, settings.model.scales)
+            and agree_at(goals_met(settings.attempts), scales, settings.model.scales)
         }
       :out_of_reach(shortfall) => is_in_reach(givens, [], all, dropped_names)
         and not is_in_reach(givens, limits, all, dropped_names)
@@ -84,34 +82,23 @@ fn apply_limits(setup: Setup, solved: Model, dropped: [Combination]) -> Outcome 
       and settings.without_goals == solved
       and (not setup.goals.is_empty() or settings.model == solved)
       and can_keep(setup.limits, setup.givens, solved.required)
-      and can_have(settings.met, settings.model, setup)
+      and can_have(goals_met(settings.attempts), settings.model, setup)
     :out_of_reach(shortfall) => shortfall.cant_hold(setup.givens, solved.required)
       and every missed in shortfall.limits { setup.limits.has(missed.limit) }
     :not_similar(_) => false
   }
 
-  if setup.limits.is_empty() {
-    no_ranges = Ranges { quantities: solved.scales.map(_ => none), dropped: dropped.map(_ => none) }
-    return :similar(Settings {
-      model: solved,
-      without_goals: solved,
-      ranges: no_ranges,
-      unmet: setup.goals,
-    })
-  }
-
   region = reach.within_limits(setup, solved) catch shortfall { return :out_of_reach(shortfall) }
   var whole = Leeway { model: solved, region }, narrowed = copy whole
   met = meet_goals(setup, edit narrowed)
-  gave_way = giving_way(met, narrowed.model, edit whole)
+  attempts = attempts_at(setup.goals, met, narrowed.model, edit whole)
   distortions = dropped.map(each => scale.product(narrowed.model.scales, each.exponents))
   ranges = Ranges {
     quantities: narrowed.model.scales.map(each => reach.range_of(each, edit narrowed.region)),
     dropped: distortions.map(each => reach.range_of(each, edit narrowed.region)),
   }
 
-  unmet = setup.goals.filter(each => not met.has(each))
-  :similar(Settings { model: narrowed.model, without_goals: solved, ranges, met, gave_way, unmet })
+  :similar(Settings { model: narrowed.model, without_goals: solved, ranges, attempts })
 }
 
 // Whether a conflict or the shortfall has the required combination at this position.
