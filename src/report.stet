@@ -10,7 +10,8 @@ import ./listing { Combination }
 import ./ratio { Ratio }
 import ./reach { Range, Shortfall }
 import ./scale { Scale }
-import ./study { Alternative, Ranges, Settings, Trial }
+import ./settings { Settings }
+import ./study { Alternative, Trial }
 import ./warning { to_warn_about }
 
 pub fn combinations_section(experiment: Experiment, all: [Combination]) -> Text {
@@ -33,7 +34,7 @@ pub fn combinations_section(experiment: Experiment, all: [Combination]) -> Text 
 
 pub fn trial_section(experiment: Experiment, trial: Trial) -> Text {
   match trial.outcome {
-    :similar(found) => "{verdict(trial)}\n{indented(settings(experiment, trial, found))}"
+    :similar(found) => "{verdict(trial)}\n{indented(settings_text(experiment, trial, found))}"
     :not_similar(conflicts) => {
       explanations = conflicts.map(conflict => explanation(experiment, trial, conflict))
       text = explanations.join("") + warning_text(trial)
@@ -48,7 +49,7 @@ pub fn alternative_section(experiment: Experiment, alternative: Alternative) -> 
   trial = alternative.trial
   match trial.outcome {
     :similar(found) => {
-      allowed = settings(experiment, trial, found)
+      allowed = settings_text(experiment, trial, found)
       "Dropping {alternative.name} would allow:\n{indented(allowed)}"
     }
     :not_similar(conflicts) => {
@@ -74,8 +75,8 @@ fn verdict(trial: Trial) -> Text {
   }
 }
 
-fn settings(experiment: Experiment, trial: Trial, found: Settings) -> Text {
-  Settings { model, ranges, attempts, .. } = found
+fn settings_text(experiment: Experiment, trial: Trial, found: Settings) -> Text {
+  Settings { model, attempts, ranges, distortions, .. } = found
   var heading: List<Text> = ["Quantity", "Setting", "Scale (model/real)"]
   if experiment.quantities.any(quantity => quantity.real is not none) {
     heading += ["Real", "Model", "Unit"]
@@ -83,7 +84,7 @@ fn settings(experiment: Experiment, trial: Trial, found: Settings) -> Text {
 
   var rows: List<List<Text>> = [heading]
   for at, quantity in experiment.quantities {
-    is_limited = ranges.quantities[at] is not none
+    is_limited = ranges[at] is not none
     end = goal_met(attempts[at])?.end
     rows.push(
       settings_row(quantity, model.scales[at], end, is_free: model.free.has(at), is_limited)
@@ -91,12 +92,11 @@ fn settings(experiment: Experiment, trial: Trial, found: Settings) -> Text {
   }
 
   var text = unicode.format_table(rows, [])
-  for combination in trial.dropped {
-    distortion = display.both(scale.product(model.scales, combination.exponents))
-    text += "{combination.name} is dropped, and scales by {distortion}.\n"
+  for at, combination in trial.dropped {
+    text += "{combination.name} is dropped, and scales by {display.both(distortions[at].scale)}.\n"
   }
 
-  text += warning_text(trial) + ranges_text(experiment, trial, ranges)
+  text += warning_text(trial) + ranges_text(experiment, trial, found)
   for attempt in attempts {
     Attempt { goal, fate } = attempt else continue
     remark = match fate {
@@ -143,15 +143,15 @@ fn settings_row(
   row + [display.brief(real.value), in_model, real.unit]
 }
 
-fn ranges_text(experiment: Experiment, trial: Trial, ranges: Ranges) -> Text {
+fn ranges_text(experiment: Experiment, trial: Trial, settings: Settings) -> Text {
   var lines = ""
   for at, quantity in experiment.quantities {
-    range = ranges.quantities[at] else continue
+    range = settings.ranges[at] else continue
     lines += range_line(quantity.name, quantity.real, range)
   }
 
   for at, combination in trial.dropped {
-    range = ranges.dropped[at] else continue
+    range = settings.distortions[at].range else continue
     lines += range_line(combination.name, none, range)
   }
 

@@ -1,24 +1,14 @@
 // Tries to match the combinations that the engineer requires.
 import ./conflicts { Conflict, is_real }
-import ./goal { Attempt, Leeway, agree_at, attempts_at, can_have, goals_met, meet_goals }
+import ./goal { agree_at, goals_met }
 import ./limit { Limit, keeps_limits }
 import ./listing { Combination, vectors_of }
-import ./model { Model, Setup, keeps_givens }
-import ./reach { Range, Shortfall, can_keep }
+import ./model { Setup }
+import ./reach { Shortfall }
 import ./scale { Scale }
+import ./settings { Settings }
 import ./similarity { is_in_reach, is_similar, similar_just_if_required_match }
 import ./vector { entry }
-
-// There's an item for each quantity, and one for each combination that's dropped.
-pub data Ranges { quantities: List<Range?>, dropped: List<Range?> }
-
-// What a table shows.
-pub data Settings {
-  model: Model,
-  without_goals: Model,
-  ranges: Ranges,
-  attempts: List<Attempt?>,  // one for each quantity
-}
 
 // The combinations in a conflict or a shortfall are positions in its trial's `required`.
 pub type Outcome = similar(Settings) | not_similar(List<Conflict>) | out_of_reach(Shortfall)
@@ -62,7 +52,11 @@ pub fn run_trial(setup: Setup, all: [Combination], dropped_names: [Text]) -> Tri
   vectors = required.map(each => each.exponents)
   if model.solve(setup, vectors) is some(solved) {
     proof similar_just_if_required_match(setup.givens, all, dropped_names, vectors)
-    return Trial { required, dropped, outcome: apply_limits(setup, solved, dropped) }
+    settings = Settings.of(setup, solved, dropped) catch shortfall {
+      return Trial { required, dropped, outcome: :out_of_reach(shortfall) }
+    }
+
+    return Trial { required, dropped, outcome: :similar(settings) }
   }
 
   found = conflicts.find(setup.givens, vectors)
@@ -72,33 +66,6 @@ pub fn run_trial(setup: Setup, all: [Combination], dropped_names: [Text]) -> Tri
   }
 
   Trial { required, dropped, outcome: :not_similar(found) }
-}
-
-fn apply_limits(setup: Setup, solved: Model, dropped: [Combination]) -> Outcome {
-  proved require keeps_givens(solved.scales, setup.givens)
-  claim match result {
-    :similar(settings) => settings.model.required == solved.required
-      and keeps_givens(settings.model.scales, setup.givens)
-      and settings.without_goals == solved
-      and (not setup.goals.is_empty() or settings.model == solved)
-      and can_keep(setup.limits, setup.givens, solved.required)
-      and can_have(goals_met(settings.attempts), settings.model, setup)
-    :out_of_reach(shortfall) => shortfall.cant_hold(setup.givens, solved.required)
-      and every missed in shortfall.limits { setup.limits.has(missed.limit) }
-    :not_similar(_) => false
-  }
-
-  region = reach.within_limits(setup, solved) catch shortfall { return :out_of_reach(shortfall) }
-  var whole = Leeway { model: solved, region }, narrowed = copy whole
-  met = meet_goals(setup, edit narrowed)
-  attempts = attempts_at(setup.goals, met, narrowed.model, edit whole)
-  distortions = dropped.map(each => scale.product(narrowed.model.scales, each.exponents))
-  ranges = Ranges {
-    quantities: narrowed.model.scales.map(each => reach.range_of(each, edit narrowed.region)),
-    dropped: distortions.map(each => reach.range_of(each, edit narrowed.region)),
-  }
-
-  :similar(Settings { model: narrowed.model, without_goals: solved, ranges, attempts })
 }
 
 // Whether a conflict or the shortfall has the required combination at this position.
