@@ -9,7 +9,7 @@ import ./listing
 import ./report
 import ./scale { Scale }
 import ./similarity { is_faithful, is_similar, listed_stand_for_all }
-import ./study
+import ./trial { alternatives, run_trial }
 
 // Finds the unitless combinations that govern an experiment, and a scale model's settings.
 data Options {
@@ -99,9 +99,9 @@ fn answer_for(described: Experiment, dropped_names: [Text], goals: [Goal]) -> An
   if not described.has_model() { return Answer { text, exit_code: 0 } }
 
   setup = described.setup(goals)
-  trial = study.run_trial(setup, all, dropped_names)
+  trial = run_trial(setup, all, dropped_names)
   text += "\n" + report.trial_section(described, trial)
-  for alternative in study.alternatives(setup, all, trial) {
+  for alternative in alternatives(setup, all, trial) {
     text += "\n" + report.alternative_section(described, alternative)
   }
 

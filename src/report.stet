@@ -11,7 +11,7 @@ import ./ratio { Ratio }
 import ./reach { Range, Shortfall }
 import ./scale { Scale }
 import ./settings { Settings }
-import ./study { Alternative, Trial }
+import ./trial { Alternative, Trial }
 import ./warning { to_warn_about }
 
 pub fn combinations_section(experiment: Experiment, all: [Combination]) -> Text {

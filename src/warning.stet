@@ -1,7 +1,7 @@
 // Picks the combinations that a section of the report has to warn about.
 import ./listing { Combination }
 import ./scale { multiply_to_one }
-import ./study { Trial }
+import ./trial { Trial }
 
 // Returns the combinations that the program chose, if another choice could give another outcome.
 // It couldn't if none is dropped, or the dropped ones match too, since then every unitless product
