@@ -5,7 +5,7 @@ import ./conflicts { Conflict }
 import ./display
 import ./experiment { Experiment, Measurement, Quantity }
 import ./formula { Factor }
-import ./goal { Attempt, End, goal_met }
+import ./goal { Attempt, goal_met }
 import ./listing { Combination }
 import ./ratio { Ratio }
 import ./reach { Range, Shortfall }
@@ -33,35 +33,54 @@ pub fn combinations_section(experiment: Experiment, all: [Combination]) -> Text 
 }
 
 pub fn trial_section(experiment: Experiment, trial: Trial) -> Text {
-  match trial.outcome {
-    :similar(found) => "{verdict(trial)}\n{indented(settings_text(experiment, trial, found))}"
-    :not_similar(conflicts) => {
-      explanations = conflicts.map(conflict => explanation(experiment, trial, conflict))
-      text = explanations.join("") + warning_text(trial)
-      "Not similar: the required combinations can't all match.\n{indented(text)}"
+  section = match trial.outcome {
+    :similar(settings) => table_section(verdict(trial), experiment, trial, settings)
+    :not_similar(conflicts) => Section {
+      heading: "Not similar: the required combinations can't all match.",
+      findings: conflicts.map(conflict => explanation(experiment, trial, conflict)).join(""),
     }
-    :out_of_reach(shortfall) =>
-      "Out of reach: no settings match within the limits.\n{indented(cant_hold(trial, shortfall))}"
+    :out_of_reach(shortfall) => Section {
+      heading: "Out of reach: no settings match within the limits.",
+      findings: cant_hold(trial, shortfall),
+    }
   }
+
+  section.with_warning(trial)
 }
 
 pub fn alternative_section(experiment: Experiment, alternative: Alternative) -> Text {
-  trial = alternative.trial
-  match trial.outcome {
-    :similar(found) => {
-      allowed = settings_text(experiment, trial, found)
-      "Dropping {alternative.name} would allow:\n{indented(allowed)}"
+  Alternative { name, trial } = alternative
+  section = match trial.outcome {
+    :similar(settings) => table_section("Dropping {name} would allow:", experiment, trial, settings)
+    :not_similar(conflicts) => Section {
+      heading: "Dropping {name} isn't enough:",
+      findings: what_else_to_drop(experiment, trial, conflicts),
     }
-    :not_similar(conflicts) => {
-      var text = "Dropping {alternative.name} isn't enough:\n"
-      for conflict in conflicts { text += "  {summary(trial, conflict)}.\n" }
-      proviso = if experiment.limits.is_empty() { "" } else { ", limits aside" }
-      text += "  It would be if {listed(trial.enough_to_drop())} went too{proviso}.\n"
-      text + indented(warning_text(trial))
+    :out_of_reach(shortfall) => Section {
+      heading: "Dropping {name} is out of reach:",
+      findings: cant_hold(trial, shortfall),
     }
-    :out_of_reach(shortfall) =>
-      "Dropping {alternative.name} is out of reach:\n{indented(cant_hold(trial, shortfall))}"
   }
+
+  section.with_warning(trial)
+}
+
+// What's said about one trial, apart from its warning.
+data Section { heading: Text, findings: Text, footnotes: Text = "" }
+
+// Every trial is written out here, so none can miss a warning that's due.
+fn Section.with_warning(self, trial: Trial) -> Text {
+  "{@heading}\n{indented("{@findings}{warning_text(trial)}{@footnotes}")}"
+}
+
+fn warning_text(trial: Trial) -> Text {
+  chosen = to_warn_about(trial)
+  if chosen.is_empty() { return "" }
+  """
+    Warning: the program chose {listed(names_of(chosen))}, and another choice could give other settings.
+    Name the combinations that you mean to keep.
+
+    """
 }
 
 // The heading for a trial in which every required combination matches.
@@ -75,64 +94,38 @@ fn verdict(trial: Trial) -> Text {
   }
 }
 
-fn settings_text(experiment: Experiment, trial: Trial, found: Settings) -> Text {
-  Settings { model, attempts, ranges, distortions, .. } = found
+fn table_section(
+  heading: Str,
+  experiment: Experiment,
+  trial: Trial,
+  settings: Settings,
+) -> Section {
+  Section {
+    heading,
+    findings: table_text(experiment, settings) + drops_text(trial, settings),
+    footnotes: ranges_text(experiment, trial, settings) + notes_text(experiment, settings),
+  }
+}
+
+fn table_text(experiment: Experiment, settings: Settings) -> Text {
   var heading: List<Text> = ["Quantity", "Setting", "Scale (model/real)"]
   if experiment.quantities.any(quantity => quantity.real is not none) {
     heading += ["Real", "Model", "Unit"]
   }
 
   var rows: List<List<Text>> = [heading]
-  for at, quantity in experiment.quantities {
-    is_limited = ranges[at] is not none
-    end = goal_met(attempts[at])?.end
-    rows.push(
-      settings_row(quantity, model.scales[at], end, is_free: model.free.has(at), is_limited)
-    )
-  }
-
-  var text = unicode.format_table(rows, [])
-  for at, combination in trial.dropped {
-    text += "{combination.name} is dropped, and scales by {display.both(distortions[at].scale)}.\n"
-  }
-
-  text += warning_text(trial) + ranges_text(experiment, trial, found)
-  for attempt in attempts {
-    Attempt { goal, fate } = attempt else continue
-    remark = match fate {
-      :at_its_end => continue
-      :gave_way => "gives way to the other options"
-      :no_effect => "has no effect here"
-    }
-
-    text += "Note: --{goal.end.name} {experiment.quantities[goal.at].name} {remark}.\n"
-  }
-
-  text
+  for at, quantity in experiment.quantities { rows.push(table_row(quantity, settings, at)) }
+  unicode.format_table(rows, [])
 }
 
-fn warning_text(trial: Trial) -> Text {
-  chosen = to_warn_about(trial)
-  if chosen.is_empty() { return "" }
-  """
-    Warning: the program chose {listed(names_of(chosen))}, and another choice could give other settings.
-    Name the combinations that you mean to keep.
-
-    """
-}
-
-fn settings_row(
-  quantity: Quantity,
-  factor: Scale,
-  end: End?,
-  is_free: Bool,
-  is_limited: Bool,
-) -> List<Text> {
-  freedom = if is_limited { "limited" } else { "any" }
+fn table_row(quantity: Quantity, settings: Settings, at: Int) -> List<Text> {
+  factor = settings.model.scales[at]
+  is_free = settings.model.free.has(at)
+  freedom = if settings.ranges[at] is none { "any" } else { "limited" }
   source = if is_free {
     "free"
   } else if quantity.given is none {
-    end?.name else "solved"
+    goal_met(settings.attempts[at])?.end.name else "solved"
   } else {
     "given"
   }
@@ -141,6 +134,16 @@ fn settings_row(
   real = quantity.real else return row
   in_model = if is_free { freedom } else { display.brief(real.value.times(factor)) }
   row + [display.brief(real.value), in_model, real.unit]
+}
+
+fn drops_text(trial: Trial, settings: Settings) -> Text {
+  var text = ""
+  for at, combination in trial.dropped {
+    distortion = display.both(settings.distortions[at].scale)
+    text += "{combination.name} is dropped, and scales by {distortion}.\n"
+  }
+
+  text
 }
 
 fn ranges_text(experiment: Experiment, trial: Trial, settings: Settings) -> Text {
@@ -182,6 +185,22 @@ fn between(subject: Str, range: Range) -> Text {
   }
 }
 
+fn notes_text(experiment: Experiment, settings: Settings) -> Text {
+  var text = ""
+  for at, quantity in experiment.quantities {
+    Attempt { goal, fate } = settings.attempts[at] else continue
+    remark = match fate {
+      :at_its_end => continue
+      :gave_way => "gives way to the other options"
+      :no_effect => "has no effect here"
+    }
+
+    text += "Note: --{goal.end.name} {quantity.name} {remark}.\n"
+  }
+
+  text
+}
+
 fn explanation(experiment: Experiment, trial: Trial, conflict: Conflict) -> Text {
   of_combinations = product_of(names_of(trial.required), conflict.weights)
   of_quantities = product_of(quantity_names(experiment), conflict.exponents)
@@ -191,6 +210,12 @@ fn explanation(experiment: Experiment, trial: Trial, conflict: Conflict) -> Text
       This has to scale by 1, but what is given scales it by {display.both(conflict.scale)}.
 
     """
+}
+
+fn what_else_to_drop(experiment: Experiment, trial: Trial, conflicts: [Conflict]) -> Text {
+  summaries = conflicts.map(conflict => "{summary(trial, conflict)}.\n").join("")
+  proviso = if experiment.limits.is_empty() { "" } else { ", limits aside" }
+  summaries + "It would be if {listed(trial.enough_to_drop())} went too{proviso}.\n"
 }
 
 fn summary(trial: Trial, conflict: Conflict) -> Text {
@@ -215,7 +240,7 @@ fn cant_hold(trial: Trial, shortfall: Shortfall) -> Text {
     text += "  {missed.limit.text}, which would have to be {bound}\n"
   }
 
-  text + warning_text(trial)
+  text
 }
 
 fn names_of(combinations: [Combination]) -> List<Text> { combinations.map(each => each.name) }
