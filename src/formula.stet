@@ -48,9 +48,9 @@ fn read_product(edit input: Scanner, kind: Kind) -> List<Factor> {
       operand = read_product(edit input, kind)
       input.expect_token(")")
     } else if is_at_name(edit input) {
-      operand = [Factor { base: :name(read_name(edit input)), exponent: Ratio.from_int(1) }]
+      operand = [Factor { base: :name(read_word(edit input)), exponent: Ratio.from_int(1) }]
     } else {
-      operand = read_number(edit input)
+      operand = read_numeral(edit input)
     }
 
     written = if input.eat_token("^") { read_exponent(edit input, kind) } else { Ratio.from_int(1) }
@@ -84,15 +84,16 @@ fn is_at_name(edit input: Scanner) -> Bool {
   input.peek() is some(next) and unicode.is_letter(next)
 }
 
-pub fn read_name(edit input: Scanner) -> Text {
+// Reads a letter, and any letters, digits and underscores that follow it.
+pub fn read_word(edit input: Scanner) -> Text {
   if not is_at_name(edit input) { fail input.error("expected a name") }
   input.eat_chars_while(is_in_name)
 }
 
 fn is_in_name(next: Char) -> Bool { unicode.is_letter(next) or next.is_digit() or next == '_' }
 
-// Reads a number such as 20, 0.25 or 1.8e-5.
-fn read_number(edit input: Scanner) -> List<Factor> {
+// Reads one numeral, such as 20, 0.25 or 1.8e-5.
+fn read_numeral(edit input: Scanner) -> List<Factor> {
   if input.skip_to_token() == '-' { fail input.error("a number has to be above zero") }
   (significand, places) = read_decimal(edit input, "a name or a number")
   if significand.is_zero() { fail input.error("a number has to be above zero") }

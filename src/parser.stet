@@ -7,26 +7,30 @@ import ./formula
 import ./limit { Side }
 import ./vector { unit_vector }
 
-// The word that a line begins with.
-type Keyword = quantity | prefer | combination | scale | same | model | limit
+// A line is read in a later pass than those whose names it may use, so lines can come in any order.
+type Pass = quantities | uses_quantities | uses_combinations
 
-// A line is read after those whose names it may use, so that lines can come in any order.
-table pass_of(keyword: Keyword) -> Int {
-  :quantity => 0
-  :limit    => 2
-  else      => 1
+// The word that a line begins with.
+table Keyword | pass: Pass {
+  quantity    | :quantities
+  prefer      | :uses_quantities
+  combination | :uses_quantities
+  scale       | :uses_quantities
+  same        | :uses_quantities
+  model       | :uses_quantities
+  limit       | :uses_combinations
 }
 
 pub fn parse(text: Str) -> Experiment {
   var experiment = Experiment {}
   with_line_feeds = text.replace("\r\n", "\n").replace("\r", "\n")
-  for pass in 0..=pass_of(:limit) {
+  for pass in Pass.all {
     for at, line in with_line_feeds.lines() {
       var input = scan.new(line, scan.Comments { line: "#" })
       if input.skip_to_token() is none { continue }
       {
         keyword = read_keyword(edit input)
-        if pass_of(keyword) == pass { experiment.read_line(keyword, edit input, at + 1) }
+        if keyword.pass == pass { experiment.read_line(keyword, edit input, at + 1) }
       } catch e {
         fail Mistake { line: at + 1, message: explained(e, line) }
       }
@@ -57,15 +61,16 @@ fn leading_stray(text: Str) -> Char? {
 }
 
 fn read_keyword(edit input: Scanner) -> Keyword {
-  word = formula.read_name(edit input) catch _ { "" }
+  word = formula.read_word(edit input) catch _ { "" }
   Keyword.from_name(word) else fail input.error(
     "a line has to begin with one of: {Keyword.all.map(each => each.name).join(", ")}"
   )
 }
 
-// A name that's cut short isn't looked up, or ρ₀ could be refused as a second ρ.
+// Reads a word that's a whole name. One that a stray character cuts short isn't looked up, or ρ₀
+// could be refused as a second ρ.
 fn read_name(edit input: Scanner, may_follow: Str = "") -> Text {
-  name = formula.read_name(edit input)
+  name = formula.read_word(edit input)
   if leading_stray(input.rest) is some(next) and not may_follow.contains("{next}") {
     fail input.error("a name has only letters, digits and _")
   }
@@ -218,6 +223,7 @@ fn read_measurement(edit input: Scanner) -> Measurement {
   Measurement { value, unit }
 }
 
+// Reads a product of numerals, such as 1:4 or (1/20)^(1/2).
 fn read_number(edit input: Scanner) -> Scale {
   factors = formula.read(edit input, :numbers)
   for factor in factors {
