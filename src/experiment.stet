@@ -85,9 +85,14 @@ pub fn Experiment.has_model(self) -> Bool {
 
 // Whether a quantity or one of the engineer's own combinations has this name.
 pub fn Experiment.uses_name(self, name: Str) -> Bool {
-  @position_of(name) is not none or @own_combinations.any(own => own.name == name)
+  @find_quantity(name) is not none or @own_combinations.any(own => own.name == name)
 }
 
-pub fn Experiment.position_of(self, name: Str) -> Int? {
+// Fails with a Mistake if no quantity has this name.
+pub fn Experiment.position_of(self, name: Str) -> Int {
+  @find_quantity(name) else fail Mistake { line: none, message: "no quantity is named {name}" }
+}
+
+fn Experiment.find_quantity(self, name: Str) -> Int? {
   @quantities.find_where(quantity => quantity.name == name)
 }

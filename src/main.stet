@@ -47,7 +47,6 @@ fn goals_of(described: Experiment, ends: [EndOption]) -> List<Goal> {
     }
 
     at = described.position_of(name)
-      else fail Mistake { line: none, message: "no quantity is named {name}" }
     if goals.any(goal => goal.at == at) {
       fail Mistake { line: none, message: "--max and --min can name {name} only once" }
     }

@@ -128,7 +128,7 @@ fn Experiment.read_combination(edit self, edit input: Scanner, line: Int) {
   var exponents = List.filled(@quantities.size, Ratio.from_int(0))
   for factor in formula.read(edit input, :combination) {
     :name(quantity) = factor.base else fail input.error("a combination can't have a number in it")
-    at = @position_of(quantity) else fail input.error("no quantity is named {quantity}")
+    at = @look_up(quantity, input)
     exponents[at] = exponents[at].add(factor.exponent)
   }
 
@@ -176,7 +176,7 @@ fn Experiment.read_limit(self, edit input: Scanner) -> Limit {
     return Limit { text, exponents, side, bound: read_number(edit input), real: Scale.one() }
   }
 
-  at = @position_of(name) else fail input.error("no quantity is named {name}")
+  at = @look_up(name, input)
   side = read_side(edit input)
   bound = @read_as_scale(at, edit input)
   real = @quantities[at].real else panic("the bound was compared with it")
@@ -190,7 +190,7 @@ fn without_comment(text: Str) -> Str {
 }
 
 fn Experiment.exponents_of(self, name: Str, input: Scanner) -> Vector {
-  if @position_of(name) is some(at) { return unit_vector(@quantities.size, at) }
+  if @find_quantity(name) is some(at) { return unit_vector(@quantities.size, at) }
   own = @own_combinations.first_where(each => each.name == name)
     else fail input.error("no quantity or combination of your own is named {name}")
   own.exponents
@@ -247,5 +247,10 @@ fn Experiment.read_positions(self, edit input: Scanner) -> List<Int> {
 
 fn Experiment.read_position(self, edit input: Scanner) -> Int {
   name = read_name(edit input)
-  @position_of(name) else fail input.error("no quantity is named {name}")
+  @look_up(name, input)
+}
+
+// Returns the quantity's position, or refuses the line as far as it has been read.
+fn Experiment.look_up(self, name: Str, input: Scanner) -> Int {
+  @position_of(name) catch mistake { fail input.error(mistake.message) }
 }
