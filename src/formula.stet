@@ -38,44 +38,69 @@ fn check_for_commas(take input: Scanner) {
   }
 }
 
+// What stands between two operands.
+table Joint | symbol: Str {
+  times     | "*"
+  over      | "/"
+  ratio     | ":"
+  beside    | ""
+}
+
 fn read_product(edit input: Scanner, kind: Kind) -> List<Factor> {
   max_depth 100
 
-  var factors = List<Factor>(), is_divisor = false, is_ratio = false
+  // The last joint that had a symbol decides which side of the fraction bar an operand goes on.
+  var factors = List<Factor>(), last = Joint.times
   loop {
-    var operand = List<Factor>()
-    if input.eat_token("(") {
-      operand = read_product(edit input, kind)
-      input.expect_token(")")
-    } else if is_at_name(edit input) {
-      operand = [Factor { base: :name(read_word(edit input)), exponent: Ratio.from_int(1) }]
-    } else {
-      operand = read_numeral(edit input)
-    }
-
+    operand = read_operand(edit input, kind)
     written = if input.eat_token("^") { read_exponent(edit input, kind) } else { Ratio.from_int(1) }
-    power = if is_divisor { written.neg() } else { written }
+    power = if last is :times { written } else { written.neg() }
     for factor in operand {
       factors.push(Factor { ..factor, exponent: factor.exponent.mul(power) })
     }
 
-    if is_ratio and input.skip_to_token() is some('*' | '/' | ':') {
-      fail input.error("`a : b / c` could mean two things, so put what follows `:` in parentheses")
-    } else if input.eat_token("*") {
-      if is_divisor and kind is :dimensions {
-        fail input.error("`a / b * c` could mean two things, so write `a / (b * c)` or `a * c / b`")
-      }
+    next = peek_joint(edit input, kind) else return factors
+    check_joint(last, next, kind, factors, input)
+    _ = input.eat(next.symbol)
+    if next is not :beside { last = next }
+  }
+}
 
-      is_divisor = false
-    } else if input.eat_token("/") {
-      is_divisor = true
-    } else if input.eat_token(":") {
-      (is_divisor, is_ratio) = (true, true)
-    } else if not (is_at_name(edit input) or (kind is not :numbers and input.peek() == '(')) {
-      return factors
-    } else if is_divisor and factors.any(factor => factor.base is :name(_)) {
+fn read_operand(edit input: Scanner, kind: Kind) -> List<Factor> {
+  if input.eat_token("(") {
+    inner = read_product(edit input, kind)
+    input.expect_token(")")
+    inner
+  } else if is_at_name(edit input) {
+    [Factor { base: :name(read_word(edit input)), exponent: Ratio.from_int(1) }]
+  } else {
+    read_numeral(edit input)
+  }
+}
+
+// Returns none if the product ends here.
+fn peek_joint(edit input: Scanner, kind: Kind) -> Joint? {
+  match try input.skip_to_token() {
+    '*' => :times
+    '/' => :over
+    ':' => :ratio
+    '(' if kind is not :numbers => :beside
+    else => if is_at_name(edit input) { :beside } else { none }
+  }
+}
+
+// Refuses the joint that `input` is at, if people differ on which side of the bar it leads to.
+fn check_joint(last: Joint, next: Joint, kind: Kind, so_far: [Factor], input: Scanner) {
+  match (last, next) {
+    (:ratio, :times | :over | :ratio) =>
+      fail input.error("`a : b / c` could mean two things, so put what follows `:` in parentheses")
+    (:over, :times) if kind is :dimensions => fail input.error_at(
+      input.offset() + 1,  // so that a stray character after the `*` is shown too
+      "`a / b * c` could mean two things, so write `a / (b * c)` or `a * c / b`",
+    )
+    (:over | :ratio, :beside) if so_far.any(factor => factor.base is :name(_)) =>
       fail input.error("`a / b c` could mean two things, so write `a / (b c)` or `a c / b`")
-    }
+    else => {}
   }
 }
 

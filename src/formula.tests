@@ -59,18 +59,18 @@ test "what is written reads back the same" (drawn: List<(Bool, i8, Denominator)>
   expect read_all(write(factors)) == above + below
 }
 
-table Joint | text: Str {
-  times     | "*"
-  over      | " / "
+table Operator | text: Str {
+  times        | "*"
+  over         | " / "
 }
 
-type Term { joint: Joint, is_raised: Bool }
+type Term { operator: Operator, is_raised: Bool }
 
 // Each name is different, so any that ends up on the wrong side shows.
 fn joined(first: Str, terms: [Term]) -> Text {
   var text = "{first}"
   for at, term in terms.first_items(3) {
-    text += "{term.joint.text}{first}{at}{if term.is_raised { "^2" } else { "" }}"
+    text += "{term.operator.text}{first}{at}{if term.is_raised { "^2" } else { "" }}"
   }
 
   text

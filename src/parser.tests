@@ -284,6 +284,12 @@ test "a character isn't blamed where the line wasn't refused at it" {
   expect mistake_in("quantity x L = 3 [m²] 4") == "expected the end"
 }
 
+test "an ambiguous product is refused at a stray character only if that follows its `*`" {
+  expect mistake_in("quantity x M/L*²").starts_with("can't read `²` (U+00B2): `a / b * c` could")
+  expect mistake_in("quantity x M/L T²").starts_with("`a / b c` could")
+  expect mistake_in("scale length = 1:2*²").starts_with("`a : b / c` could")
+}
+
 test "a name isn't taken for the one that it begins with" {
   expect mistake_in(each("quantity speed₀ L", "combination speed₀ = length", "same sped₀"))
     == "can't read `₀` (U+2080): a name has only letters, digits and _"
