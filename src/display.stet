@@ -2,8 +2,9 @@
 // output.
 import big { Integer }
 import printf
-import ./estimate { Estimate, compare }
+import ./estimate { Estimate }
 import ./formula { Factor }
+import ./order { compare }
 import ./ratio { Ratio, in_common_unit }
 import ./scale { Scale }
 

@@ -1,5 +1,4 @@
 // Works out roughly how large a scale is, in floats.
-import ./order
 import ./scale { Scale }
 
 pub data Estimate {
@@ -22,14 +21,7 @@ pub fn Estimate.of(scale: Scale) -> Estimate? {
 }
 
 // Returns -1 or 1 if the scale is so far below or above 1 that no error of floats could explain it.
-fn Estimate.against_one(self) -> Int? {
+pub fn Estimate.against_one(self) -> Int? {
   margin = 1e-9 * (1.0 + @magnitude)
   if @logarithm > margin { 1 } else if @logarithm < -margin { -1 } else { none }
-}
-
-// Returns -1, 0 or 1, as `a` is below, at or above `b`. This is exact, since floats only settle the
-// plain cases.
-pub fn compare(a: Scale, b: Scale) -> Int {
-  quotient = a.divided_by(b)
-  Estimate.of(quotient)?.against_one() else order.against_one(quotient)
 }

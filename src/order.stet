@@ -1,12 +1,34 @@
-// Decides which of two scales is larger, however close they are.
+// Compares scales exactly, however close they are.
+//
+// `against_one` is proved, and each verdict on limits is checked by it. But it's slow, so two jobs
+// that compare a lot each try a shortcut first, which answers only if its error can't matter:
+// - `compare` is for the search for a range's six digits, which has a new number at each step. It
+//   uses floats (estimate.stet), since a long logarithm of each would cost more than it saved.
+// - `product_against_one` is for the simplex method, which asks about many products of the same few
+//   scales. Those are often too near 1 for floats, so it uses long logarithms (logarithm.stet) that
+//   were worked out once.
 import big { Integer, exponents_add, power, power_of_two_is_monotonic }
+import ./estimate { Estimate }
 import ./formula { Factor, Positive }
+import ./logarithm { Logarithm, sign_of_sum }
 import ./quotient { above_bar, any_power_will_do, is_on_side }
 import ./ratio { gcd, times_is }
-import ./scale { Scale }
+import ./scale { Scale, product }
 import ./vector { divide_exactly }
 
 part proofs/order
+
+// Returns -1, 0 or 1, as `a` is below, at or above `b`.
+pub fn compare(a: Scale, b: Scale) -> Int {
+  share = a.divided_by(b)
+  Estimate.of(share)?.against_one() else against_one(share)
+}
+
+// Returns -1, 0 or 1, as the product of the scales, each raised to its exponent, is below, at or
+// above 1. The logarithms have to be those of the scales.
+pub fn product_against_one(scales: [Scale], logarithms: [Logarithm], exponents: [Integer]) -> Int {
+  sign_of_sum(logarithms, exponents) else against_one(product(scales, exponents))
+}
 
 // Returns -1, 0 or 1, as the scale is below, at or above 1. It can't have unknowns.
 pub fn against_one(scale: Scale) -> Int {

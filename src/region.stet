@@ -5,7 +5,7 @@
 // only their whole weights are worked with. Every choice goes to the earliest slack, which is
 // Bland's rule, and so the steps never go in a circle.
 import big { Integer }
-import ./logarithm { Logarithm, sign_of_sum }
+import ./logarithm { Logarithm }
 import ./order
 import ./ratio { Ratio, in_common_unit }
 import ./scale { Scale, product }
@@ -169,8 +169,7 @@ fn Region.first_to_run_out(self, column: Int) -> Int? {
 
 // Returns the exact sign of what a row with these weights adds up to.
 fn Region.sign_of_total(self, weights: [Integer]) -> Int {
-  counts = weights[..@rooms.size]
-  sign_of_sum(@logarithms, counts) else order.against_one(product(@rooms, counts))
+  order.product_against_one(@rooms, @logarithms, weights[..@rooms.size])
 }
 
 fn numbers_in(scale: Scale) -> Scale {
