@@ -1,5 +1,5 @@
-// Writes scale factors for people. Only this module rounds, and nothing is computed from its
-// output.
+// Writes scales for people. Only here is a scale replaced by a rounded value, and nothing is
+// computed from that.
 import big { Integer }
 import printf
 import ./estimate { Estimate }

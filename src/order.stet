@@ -38,13 +38,15 @@ pub fn against_one(scale: Scale) -> Int {
   if scale.is_one() { return 0 }
 
   // This power of the scale is a fraction, which may be far too long to multiply out. But its two
-  // sides aren't equal, so with enough bits, one is below the other however they're rounded.
+  // sides aren't equal, so with enough bits, one is below the other however they're shortened.
   whole = common_denominator(scale.factors)
   var bits: Size = 64
   loop {
     for order in [-1, 1] {
-      smaller = rounded_side(scale.factors, whole.mul_int(-order), Rounding { bits, is_up: true })
-      larger = rounded_side(scale.factors, whole.mul_int(order), Rounding { bits, is_up: false })
+      smaller =
+        shortened_side(scale.factors, whole.mul_int(-order), Shortening { bits, is_up: true })
+      larger =
+        shortened_side(scale.factors, whole.mul_int(order), Shortening { bits, is_up: false })
       if smaller.is_below(larger) {
         proof any_power_will_do(scale.factors, whole.value())
         return order
@@ -68,13 +70,14 @@ fn common_denominator(factors: [Factor]) -> Integer {
 }
 
 // A whole number, as its leading bits and how many zeros follow them.
-data Rounded { leading: Integer, zeros: Integer } where not leading.negative and not zeros.negative
+data Shortened { leading: Integer, zeros: Integer }
+  where not leading.negative and not zeros.negative
 
-fn Rounded.exactly(number: Integer) -> Rounded {
-  Rounded { leading: number, zeros: Integer.from_int(0) }
+fn Shortened.exactly(number: Integer) -> Shortened {
+  Shortened { leading: number, zeros: Integer.from_int(0) }
 }
 
-fn Rounded.is_below(self, other: Rounded) -> Bool {
+fn Shortened.is_below(self, other: Shortened) -> Bool {
   claim if result { @value() < other.value() }
 
   // A shift that's longer than both numbers has the same effect as any longer one.
@@ -98,15 +101,17 @@ fn Rounded.is_below(self, other: Rounded) -> Bool {
   }
 }
 
-data Rounding { bits: Size, is_up: Bool }
+// Keeps only a number's leading bits, and errs in a known direction. No such number leaves this
+// module, so no scale is rounded by it.
+data Shortening { bits: Size, is_up: Bool }
 
-fn Rounding.multiply(self, a: Rounded, b: Rounded) -> Rounded {
+fn Shortening.multiply(self, a: Shortened, b: Shortened) -> Shortened {
   claim @gives(result, a.value() * b.value())
 
   full = a.leading.mul(b.leading)
   extra = max(full.magnitude.bit_length() - @bits, 0)
   kept = full.shr(extra)
-  total = Rounded {
+  total = Shortened {
     leading: if @is_up and extra > 0 { kept.add_int(1) } else { kept },
     zeros: a.zeros.add(b.zeros).add_int(extra),
   }
@@ -116,10 +121,10 @@ fn Rounding.multiply(self, a: Rounded, b: Rounded) -> Rounded {
 }
 
 // Raises the number by repeated squaring. A count below zero is taken as zero.
-fn Rounding.raise(self, number: Positive, count: Integer) -> Rounded {
+fn Shortening.raise(self, number: Positive, count: Integer) -> Shortened {
   claim @gives(result, power(number.value(), count.value()))
 
-  var total = Rounded.exactly(Integer.from_int(1)), square = Rounded.exactly(number)
+  var total = Shortened.exactly(Integer.from_int(1)), square = Shortened.exactly(number)
   var left = copy count
   spec var exact_total = 1
   spec var exact_square = number.value()
@@ -144,24 +149,24 @@ fn Rounding.raise(self, number: Positive, count: Integer) -> Rounded {
 }
 
 // Returns what's above the fraction bar once the factors are raised to `whole`.
-fn rounded_side(factors: [Factor], whole: Integer, rounding: Rounding) -> Rounded {
-  claim rounding.gives(result, above_bar(factors, whole.value()))
+fn shortened_side(factors: [Factor], whole: Integer, shortening: Shortening) -> Shortened {
+  claim shortening.gives(result, above_bar(factors, whole.value()))
   claim every factor in factors { factor.exponent.is_whole_times(whole.value()) }
 
-  var total = Rounded.exactly(Integer.from_int(1))
+  var total = Shortened.exactly(Integer.from_int(1))
   for at, factor in factors {
-    invariant rounding.gives(total, above_bar(factors[..at], whole.value()))
+    invariant shortening.gives(total, above_bar(factors[..at], whole.value()))
 
     :number(number) = factor.base else panic("only numbers are compared")
     count = divide_exactly(factor.exponent.numerator.mul(whole), factor.exponent.denominator)
     proof times_is(factor.exponent, whole.value(), count.value())
-    raised = rounding.raise(number, count)
+    raised = shortening.raise(number, count)
     spec before = total
-    total = rounding.multiply(total, raised)
+    total = shortening.multiply(total, raised)
     proof {
       (earlier, last) =
         (above_bar(factors[..at], whole.value()), power(number.value(), count.value()))
-      errors_agree(rounding, before, earlier, raised, last, total)
+      errors_agree(shortening, before, earlier, raised, last, total)
     }
   }
 

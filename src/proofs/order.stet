@@ -1,7 +1,7 @@
-// Why rounded numbers stay on their side of the exact ones.
+// Why shortened numbers stay on their side of the exact ones.
 part of order
 
-spec fn Rounded.value(self) -> Int {
+spec fn Shortened.value(self) -> Int {
   opaque
 
   claim result >= 0
@@ -9,9 +9,9 @@ spec fn Rounded.value(self) -> Int {
   @leading.value() * power(2, @zeros.value())
 }
 
-// Whether `rounded` is `exact`, or is off in the direction of the rounding.
-spec fn Rounding.gives(self, rounded: Rounded, exact: Int) -> Bool {
-  exact >= 0 and if @is_up { rounded.value() >= exact } else { rounded.value() <= exact }
+// Whether `shortened` is `exact`, or is off in the direction of the shortening.
+spec fn Shortening.gives(self, shortened: Shortened, exact: Int) -> Bool {
+  exact >= 0 and if @is_up { shortened.value() >= exact } else { shortened.value() <= exact }
 }
 
 proof fn power_of_square(base: Int, count: Int) {
@@ -22,20 +22,20 @@ proof fn power_of_square(base: Int, count: Int) {
 }
 
 proof fn cutting_keeps_side(
-  rounding: Rounding,
-  a: Rounded,
-  b: Rounded,
-  total: Rounded,
+  shortening: Shortening,
+  a: Shortened,
+  b: Shortened,
+  total: Shortened,
   extra: Int,
 ) {
   require extra >= 0, total.zeros.value() == a.zeros.value() + b.zeros.value() + extra
-  require if rounding.is_up {
+  require if shortening.is_up {
     total.leading.value() * power(2, extra) >= a.leading.value() * b.leading.value()
   } else {
     total.leading.value() * power(2, extra) <= a.leading.value() * b.leading.value()
   }
 
-  claim rounding.gives(total, a.value() * b.value())
+  claim shortening.gives(total, a.value() * b.value())
 
   exponents_add(2, a.zeros.value(), b.zeros.value())
   exponents_add(2, a.zeros.value() + b.zeros.value(), extra)
@@ -45,13 +45,22 @@ proof fn cutting_keeps_side(
 }
 
 // The errors of the two parts, and that of their product, all go the same way.
-proof fn errors_agree(rounding: Rounding, a: Rounded, x: Int, b: Rounded, y: Int, total: Rounded) {
-  require rounding.gives(a, x), rounding.gives(b, y), rounding.gives(total, a.value() * b.value())
-  claim rounding.gives(total, x * y)
+proof fn errors_agree(
+  shortening: Shortening,
+  a: Shortened,
+  x: Int,
+  b: Shortened,
+  y: Int,
+  total: Shortened,
+) {
+  require shortening.gives(a, x),
+    shortening.gives(b, y),
+    shortening.gives(total, a.value() * b.value())
+  claim shortening.gives(total, x * y)
 }
 
 // Zeros that both numbers end with don't affect which is larger.
-proof fn shared_zeros_cancel(a: Rounded, b: Rounded, gap: Int) {
+proof fn shared_zeros_cancel(a: Shortened, b: Shortened, gap: Int) {
   require gap >= 0, a.zeros.value() == b.zeros.value() + gap
   claim (a.value() < b.value()) == (a.leading.value() * power(2, gap) < b.leading.value())
   claim (a.value() > b.value()) == (a.leading.value() * power(2, gap) > b.leading.value())
