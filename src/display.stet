@@ -28,11 +28,11 @@ pub fn brief(scale: Scale) -> Text { rounded(scale) else exact(scale) }
 
 // Returns the exact value, as in `1/4`, `(1/20)^(3/2)` or `4 * x / y`.
 pub fn exact(scale: Scale) -> Text {
-  numbers = scale.factors.filter(factor => factor.base is :number(_))
+  numbers = scale.numbers().factors
   number = as_one_power(numbers) else formula.write(numbers)
   if not scale.has_unknowns() { return number }
 
-  unknowns = formula.write(scale.factors.filter(factor => factor.base is :name(_)))
+  unknowns = formula.write(scale.unknowns().factors)
   if numbers.is_empty() { return unknowns }
   if unknowns.strip_prefix("1 / ") is some(divisor) {
     "{number} / {divisor}"

@@ -28,9 +28,9 @@ pub type Region {
 }
 
 pub fn Region.of(scales: [Scale]) -> Region {
-  rooms = scales.map(scale => Scale.one().divided_by(numbers_in(scale)))
+  rooms = scales.map(scale => Scale.one().divided_by(scale.numbers()))
   var region = Region {
-    unknowns: Set.of(scales.flat_map(scale => unknowns_in(scale))).keys(),
+    unknowns: Set.of(scales.flat_map(scale => scale.unknown_names())).keys(),
     logarithms: rooms.map(room => Logarithm.of(room)),
     rooms,
   }
@@ -83,7 +83,7 @@ pub fn Region.least(edit self, scale: Scale) -> Scale? {
 
 // An unknown that isn't the region's can have any value.
 fn Region.has_unknowns_of(self, scale: Scale) -> Bool {
-  unknowns_in(scale).all(name => @unknowns.has(name))
+  scale.unknown_names().all(name => @unknowns.has(name))
 }
 
 fn Region.target_column(self) -> Int { @rooms.size + @unknowns.size }
@@ -111,7 +111,7 @@ fn Region.target_row(self, scale: Scale) -> Row {
 }
 
 fn Region.value_of(self, scale: Scale, target: Row) -> Scale {
-  var value = numbers_in(scale)
+  var value = scale.numbers()
   root = Ratio(Integer.from_int(1), target.weights[target.solves_for])
   value.multiply(product(@rooms, target.weights[..@rooms.size]), root)
   value
@@ -170,12 +170,4 @@ fn Region.first_to_run_out(self, column: Int) -> Int? {
 // Returns the exact sign of what a row with these weights adds up to.
 fn Region.sign_of_total(self, weights: [Integer]) -> Int {
   order.product_against_one(@rooms, @logarithms, weights[..@rooms.size])
-}
-
-fn numbers_in(scale: Scale) -> Scale {
-  Scale.of(scale.factors.filter(factor => factor.base is :number(_)))
-}
-
-fn unknowns_in(scale: Scale) -> List<Text> {
-  scale.factors.filter_map(factor => if factor.base is :name(name) { some(name) } else { none })
 }

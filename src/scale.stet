@@ -103,6 +103,19 @@ pub fn Scale.equals(self, other: Scale) -> Bool { @divided_by(other).is_one() }
 
 pub fn Scale.has_unknowns(self) -> Bool { @factors.any(factor => factor.base is :name(_)) }
 
+// A scale is its numbers times its unknowns.
+pub fn Scale.numbers(self) -> Scale {
+  Scale { factors: @factors.filter(factor => factor.base is :number(_)) }
+}
+
+pub fn Scale.unknowns(self) -> Scale {
+  Scale { factors: @factors.filter(factor => factor.base is :name(_)) }
+}
+
+pub fn Scale.unknown_names(self) -> List<Text> {
+  @factors.filter_map(factor => if factor.base is :name(name) { some(name) } else { none })
+}
+
 pub fn Scale.times(self, other: Scale) -> Scale {
   claim has_value_of(result.factors, @factors + other.factors)
 

@@ -19,6 +19,13 @@ test "a difference too small for a float is still a difference" {
   expect not scale_of("x / y").is_one()
 }
 
+test "a scale splits into its numbers and its unknowns" {
+  scale = scale_of("x * 6^(1/2) / (4 * y^2)")
+  expect scale.numbers().equals(scale_of("6^(1/2) / 4"))
+  expect scale.unknowns().equals(scale_of("x / y^2"))
+  expect scale.unknown_names() == ["x", "y"]
+}
+
 type Small = Int where 1 <= it <= 36
 type Sixths = Int where -12 <= it <= 12
 
