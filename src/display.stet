@@ -130,6 +130,9 @@ fn excess_over_one(scale: Scale) -> F64? {
   if excess.abs() < 1e-300 { none } else { excess }
 }
 
+// An Int is below 2^63. So apart from 1, none is a power of this degree, or of a higher one.
+const int_bits = 63
+
 // Writes the numbers as a power of a single fraction, or returns none if that needs long numbers.
 fn as_one_power(numbers: [Factor]) -> Text? {
   (unit, counts) = in_common_unit(numbers.map(factor => factor.exponent))
@@ -141,7 +144,7 @@ fn as_one_power(numbers: [Factor]) -> Text? {
   }
 
   // Taking roots first turns 4^(1/2) into 2.
-  for degree in 2..63 {
+  for degree in 2..int_bits {
     while max(above, below) > 1
         and exact_root(above, degree) is some(top)
         and exact_root(below, degree) is some(bottom) {
@@ -162,7 +165,7 @@ fn as_one_power(numbers: [Factor]) -> Text? {
 // Returns none if the result doesn't fit in an Int.
 fn small_power(base: Int, exponent: Integer) -> Int? {
   count = try exponent.to_int()
-  if count > 63 { none } else { base.checked_pow(count) }
+  if count > int_bits { none } else { base.checked_pow(count) }
 }
 
 fn exact_root(number: Int, degree: Int) -> Int? {
