@@ -5,13 +5,18 @@ The ends are worked out by reference.py's arithmetic. Each table has to be the o
 prints when they're given on `scale` lines, but for its notes and its warning. The warning, and the
 rest of the report, have to stay as they are without those options.
 """
-import random
 import re
 from collections import Counter
-from concurrent.futures import ProcessPoolExecutor
 from dataclasses import replace
 
-from reference import Limit, can_match, check_listing, draw_experiment, range_of, read, refusal, run, without, write
+from reference import Limit, can_match, check_listing, draw_experiment, range_of, read, refusal, without, write
+from support.harness import check_seeds, expect_kinds, run
+
+KINDS = [
+    "the verdict's table", "a drop's table",
+    "an end of its own", "a nearer end", "a new end", "no effect",
+    "a warning", "a warning that scale lines would lose",
+]
 
 
 def end_of(name, end, required, experiment, givens):
@@ -81,8 +86,7 @@ def check_table(section, warning, experiment, combinations, dropped, options, se
     assert pieces_of(section.splitlines()[1:]) == pieces_of(expected.splitlines()[1:] + notes)
 
 
-def check(seed, seen):
-    rng, limits_a_drop = random.Random(seed), seed >= 400
+def check(rng, seen, limits_a_drop):
     experiment = draw_experiment(rng, has_limits=True)
     if refusal(experiment) or (limits_a_drop and not experiment.own):
         return
@@ -119,18 +123,7 @@ def check(seed, seen):
         check_table(section, warning_in(before), experiment, combinations, dropped + further, options, seen)
 
 
-def kinds_checked(seed):
-    seen = Counter()
-    try:
-        check(seed, seen)
-    except Exception as error:
-        raise AssertionError(f"seed {seed} failed") from error
-    return seen
-
-
 if __name__ == "__main__":
-    with ProcessPoolExecutor(4) as pool:
-        total = sum(pool.map(kinds_checked, range(1000)), Counter())
-
-    # Every kind of table, end and warning came up often enough to have been tested.
-    assert len(total) == 8 and min(total.values()) > 10, total
+    total = check_seeds(check, range(400), limits_a_drop=False)
+    total += check_seeds(check, range(400, 1000), limits_a_drop=True)
+    expect_kinds(total, KINDS, more_than=10)

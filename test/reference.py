@@ -4,17 +4,29 @@
 A product is a Counter from each name or prime to its exponent.
 """
 import ast
-import os
-import random
 import re
-import subprocess
 from collections import Counter
-from concurrent.futures import ProcessPoolExecutor
 from dataclasses import dataclass, field, replace
 from decimal import ROUND_CEILING, ROUND_FLOOR, Context, Decimal, getcontext
 from fractions import Fraction
 from itertools import takewhile
 from math import lcm
+
+from support.harness import check_seeds, expect_kinds, run
+
+KINDS = [
+    # Lines of the file, and refusals
+    "quantity line", "prefer line", "combination line", "scale line", "same line", "model line", "limit line",
+    "isn't unitless", "can be built",
+    # Verdicts, and what comes of a drop
+    "Similar:", "Similar apart from", "No combination is required", "conflict", "conflict after a drop",
+    "a set with combinations", "a set of limits alone", "would allow", "isn't enough", "is out of reach",
+    # Settings and ranges
+    "given", "solved", "free", "rounded", "one end", "two ends", "exact ends",
+    # Warnings
+    "warning", "distorted, with no warning", "a set with a warning", "a set that needs no warning",
+    "conflicts with a warning", "conflicts of the engineer's choice",
+]
 
 getcontext().prec = 60
 PRIMES = [2, 3, 5, 7]
@@ -196,7 +208,7 @@ def draw_experiment(rng, has_limits):
     return experiment
 
 
-def check_rounded(text, scale):
+def check_rounded(text, scale, seen):
     """The text has at most six digits, and is within half of the sixth. A tie may go either way."""
     logarithm = logarithm_of(scale)
     if any(base not in PRIMES for base in scale) or abs(logarithm) > 300:
@@ -212,12 +224,12 @@ def logarithm_of(scale):
     return sum(LOGARITHMS[p] * scale[p].numerator / scale[p].denominator for p in PRIMES)
 
 
-def read_shown(text):
+def read_shown(text, seen):
     """Reads `exact ~ rounded`. The digits are there unless they add nothing, or can't be had."""
     exact, _, digits = text.partition(" ~ ")
     scale = read(exact)
     if digits or not exact.isdigit():
-        check_rounded(digits or exact, scale)
+        check_rounded(digits or exact, scale, seen)
     return scale
 
 
@@ -288,7 +300,7 @@ def check_end(text, scale, digits):
         assert text == f"{float(digits):.6g}"
 
 
-def check_ranges(lines, experiment, combinations, dropped, scales):
+def check_ranges(lines, experiment, combinations, dropped, scales, seen):
     """Returns the names of those that have a range."""
     subjects = {name: Counter({name: 1}) for name in scales}
     subjects |= {name: each for name, each in combinations.items() if name in dropped}
@@ -314,7 +326,7 @@ def check_ranges(lines, experiment, combinations, dropped, scales):
     return limited
 
 
-def check_out_of_reach(section, experiment, required, is_after_drop):
+def check_out_of_reach(section, experiment, required, seen, is_after_drop):
     """The set can't hold, and needs all of its members. Returns the combinations in it."""
     heading, *rest = section.splitlines()[1:]
     lines = list(takewhile(lambda line: line.startswith("    "), rest))
@@ -365,7 +377,7 @@ def warning_about(combinations, experiment):
     ]
 
 
-def expected_warning(experiment, required, is_distorted):
+def expected_warning(experiment, required, is_distorted, seen):
     if not is_distorted:
         return []
     warning = warning_about(required, experiment)
@@ -373,34 +385,34 @@ def expected_warning(experiment, required, is_distorted):
     return warning
 
 
-def check_settings(section, experiment, combinations, dropped):
+def check_settings(section, experiment, combinations, dropped, seen):
     section, has_ranges, ranges = section.partition("  Within the limits, each taken alone:\n")
     rows, scales = read_table(section), {}
     assert rows.keys() == experiment.units.keys()
     for name, (kind, text, *values) in rows.items():
         seen[kind] += 1
         assert (kind == "given") == (name in experiment.givens) and (kind == "free") == (text in ["any", "limited"])
-        scales[name] = read(f"scale({name})") if kind == "free" else read_shown(text)
+        scales[name] = read(f"scale({name})") if kind == "free" else read_shown(text, seen)
         if name not in experiment.reals:
             assert not any(values)
             continue
         real, in_model, label = values
         assert label == experiment.labels[name]
-        check_rounded(real, experiment.reals[name])
+        check_rounded(real, experiment.reals[name], seen)
         if kind == "free":
             assert in_model == text
         else:
-            check_rounded(in_model, multiply([(experiment.reals[name], 1), (scales[name], 1)]))
+            check_rounded(in_model, multiply([(experiment.reals[name], 1), (scales[name], 1)]), seen)
 
     assert all(scales[name] == scale for name, scale in experiment.givens.items())
     distortions = dict(re.findall(r"(\w+) is dropped, and scales by (.*)\.$", section, re.M))
     assert list(distortions) == [name for name in combinations if name in dropped]
     for name, combination in combinations.items():
-        assert substitute(combination, scales) == read_shown(distortions.get(name, "1"))
+        assert substitute(combination, scales) == read_shown(distortions.get(name, "1"), seen)
 
     is_distorted = any(substitute(combinations[name], scales) for name in dropped)
     ending = section.splitlines()[2 + len(rows) + len(distortions) :]
-    assert ending == expected_warning(experiment, without(combinations, dropped), is_distorted)
+    assert ending == expected_warning(experiment, without(combinations, dropped), is_distorted, seen)
 
     # A setting is free only if it can be chosen, and all that can be chosen are.
     unknowns = [name for name in rows if name not in experiment.givens]
@@ -410,7 +422,7 @@ def check_settings(section, experiment, combinations, dropped):
     assert len(free) == len(unknowns) - tied
     assert {base for scale in scales.values() for base in scale} <= {*PRIMES, *(f"scale({name})" for name in free)}
 
-    limited = experiment.limits and check_ranges(ranges.splitlines(), experiment, combinations, dropped, scales)
+    limited = experiment.limits and check_ranges(ranges.splitlines(), experiment, combinations, dropped, scales, seen)
     assert bool(has_ranges) == bool(limited)
     assert all(rows[name][1] == ("limited" if name in limited else "any") for name in free)
 
@@ -434,7 +446,7 @@ def check_conflicts(section, required, givens):
     return conflicts
 
 
-def check_warning_on_conflicts(section, conflicts, experiment, required, is_after_drop):
+def check_warning_on_conflicts(section, conflicts, experiment, required, seen, is_after_drop):
     """Returns the section without its warning, which has to come last."""
     members = {name: each for name, each in required.items() if any(name in names for names in conflicts)}
     warning = warning_about(members, experiment) if is_after_drop else []
@@ -444,12 +456,6 @@ def check_warning_on_conflicts(section, conflicts, experiment, required, is_afte
     rest = list(takewhile(lambda line: not line.startswith("  Warning"), lines))
     assert lines[len(rest) :] == warning
     return "\n".join(rest)
-
-
-def run(experiment, dropped, options=()):
-    arguments = [*(word for name in dropped for word in ["--drop", name]), *options]
-    text = "\n".join(experiment.lines)
-    return subprocess.run([os.environ["PROGRAM"], "-", *arguments], input=text, capture_output=True, text=True)
 
 
 def refusal(experiment):
@@ -476,7 +482,7 @@ def check_listing(listing, experiment):
     return combinations
 
 
-def check_trial(experiment, combinations, dropped, result):
+def check_trial(experiment, combinations, dropped, result, seen):
     _, verdict, *alternatives = result.stdout.split("\n\n")
     required, givens = without(combinations, dropped), experiment.givens
 
@@ -490,23 +496,23 @@ def check_trial(experiment, combinations, dropped, result):
         heading = "No combination is required" if not required else "Similar apart from" if dropped else "Similar:"
         seen[heading] += 1
         assert result.returncode == 0 and verdict.startswith(heading) and not alternatives
-        check_settings(verdict, experiment, combinations, dropped)
+        check_settings(verdict, experiment, combinations, dropped, seen)
         return
 
     assert result.returncode == 1
     if is_enough([]):
         assert verdict.startswith("Out of reach: no settings match within the limits.\n")
-        names = check_out_of_reach(verdict, experiment, required, is_after_drop=bool(dropped))
+        names = check_out_of_reach(verdict, experiment, required, seen, is_after_drop=bool(dropped))
         assert names == [each.split()[1] for each in alternatives]
     else:
         seen["conflict after a drop" if dropped else "conflict"] += 1
         assert verdict.startswith("Not similar")
         conflicts = check_conflicts(verdict, required, givens)
-        check_warning_on_conflicts(verdict, conflicts, experiment, required, is_after_drop=bool(dropped))
+        check_warning_on_conflicts(verdict, conflicts, experiment, required, seen, is_after_drop=bool(dropped))
         products = re.findall(r"    (.*) = (.*)\n.* scales it by (.*)\.", verdict)
         for names, (left, right, scale) in zip(conflicts, products, strict=True):
             assert set(read(left)) == set(names) and substitute(read(left), required) == read(right)
-            assert substitute(read(right), givens) == read_shown(scale) != Counter()
+            assert substitute(read(right), givens) == read_shown(scale, seen) != Counter()
 
     allowed, proviso = [], ", limits aside" if experiment.limits else ""
     for section in alternatives:
@@ -514,22 +520,21 @@ def check_trial(experiment, combinations, dropped, result):
         seen[outcome] += 1
         if outcome == "would allow":
             allowed.append(name)
-            check_settings(section, experiment, combinations, dropped + [name])
+            check_settings(section, experiment, combinations, dropped + [name], seen)
         elif outcome == "is out of reach":
             assert is_enough([name])
-            check_out_of_reach(section, experiment, without(required, [name]), is_after_drop=True)
+            check_out_of_reach(section, experiment, without(required, [name]), seen, is_after_drop=True)
         else:
             conflicts = check_conflicts(section, without(required, [name]), givens)
-            advice = check_warning_on_conflicts(section, conflicts, experiment, required, is_after_drop=True)
+            advice = check_warning_on_conflicts(section, conflicts, experiment, required, seen, is_after_drop=True)
             further = names_in(re.search(rf"It would be if (.*) went too{proviso}\.$", advice)[1])
             assert is_enough([name] + further)
             assert not any(is_enough({name, *further} - {kept}) for kept in further)
     assert allowed == [name for name in required if is_in_reach([name])]
 
 
-def check(seed):
-    rng = random.Random(seed)
-    experiment = draw_experiment(rng, has_limits=seed >= 600)
+def check(rng, seen, has_limits):
+    experiment = draw_experiment(rng, has_limits)
     result = run(experiment, [])
     if message := refusal(experiment):
         seen[message.split(maxsplit=3)[3]] += 1
@@ -539,29 +544,15 @@ def check(seed):
     seen.update({line.split()[0] + " line" for line in experiment.lines})
     listing = result.stdout.split("\n\n")[0]
     combinations = check_listing(listing, experiment)
-    check_trial(experiment, combinations, [], result)
+    check_trial(experiment, combinations, [], result, seen)
 
     dropped = rng.sample(list(combinations), min(len(combinations), rng.randint(1, 2)))
     result = run(experiment, dropped)
     assert result.stdout.startswith(listing + "\n\n")
-    check_trial(experiment, combinations, dropped, result)
-
-
-seen = Counter()
-
-
-def kinds_checked(seed):
-    seen.clear()
-    try:
-        check(seed)
-    except Exception as error:
-        raise AssertionError(f"seed {seed} failed") from error
-    return seen.copy()
+    check_trial(experiment, combinations, dropped, result, seen)
 
 
 if __name__ == "__main__":
-    with ProcessPoolExecutor(4) as pool:
-        total = sum(pool.map(kinds_checked, range(1200)), Counter())
-
-    # Every kind of line, setting, verdict, range, warning and refusal came up often enough to have been tested.
-    assert len(total) == 32 and min(total.values()) > 20, total
+    total = check_seeds(check, range(600), has_limits=False)
+    total += check_seeds(check, range(600, 1200), has_limits=True)
+    expect_kinds(total, KINDS, more_than=20)
