@@ -1,7 +1,7 @@
 #!/usr/bin/env python3
 """Checks --max and --min on random experiments.
 
-The ends are worked out by reference.py's arithmetic. Each table has to be the one that $PROGRAM
+The ends are worked out by the slow model in support/. Each table has to be the one that $PROGRAM
 prints when they're given on `scale` lines, but for its notes and its warning. The warning, and the
 rest of the report, have to stay as they are without those options.
 """
@@ -9,8 +9,11 @@ import re
 from collections import Counter
 from dataclasses import replace
 
-from reference import Limit, can_match, check_listing, draw_experiment, range_of, read, refusal, without, write
+from support.drawing import Limit, draw_experiment
 from support.harness import check_seeds, expect_kinds, run
+from support.listing import check_listing
+from support.model import can_match, range_of, refusal, without
+from support.products import read, write
 
 KINDS = [
     "the verdict's table", "a drop's table",
