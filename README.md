@@ -82,34 +82,43 @@ If you give too little, some settings are `free`, and others are written in term
 
 ## Limits
 
-Every limit has to hold, and a value exactly on its limit is within it. Take the wing above with only
-`same viscosity` given, and with these lines:
+Every limit has to hold, and a value exactly on its limit is within it. examples/wing_limits.txt is
+the wing above, with only its viscosity given, and with three limits:
 
+    $ cat examples/wing_limits.txt
+    ...
+    same viscosity
     limit speed <= 90 [m/s]
     limit scale(density) <= 4
     limit chord <= 0.8
 
-Its table shows `limited` for the free settings, and ends with:
+Its table shows `limited` for the free settings, and ends with their ranges:
 
-    Within the limits, each taken alone:
-      6000 <= lift <= 15428.5 [N]
-      35 <= speed <= 90 [m/s]
-      0.311112 <= chord <= 0.8 [m]
-      1.55556 <= scale(density) <= 4
-      0.5 <= scale(sound) <= 1.28571
+    $ tmp/similitude examples/wing_limits.txt
+    ...
+      Within the limits, each taken alone:
+        6000 <= lift <= 15428.5 [N]
+        35 <= speed <= 90 [m/s]
+        0.311112 <= chord <= 0.8 [m]
+        1.55556 <= scale(density) <= 4
+        0.5 <= scale(sound) <= 1.28571
 
 There's a line for each quantity or dropped combination that's free or depends on a free setting, if
 it has a bound. You can have any value in one range, but it may narrow the others. The ends are
 rounded inward, so you can type either back in. They're exact if no six-digit number is in the range.
 
 If some settings match but none keep the limits, the report shows a set that can't hold, though it
-could without any one member. With `scale chord = 1/4`, and a density of at most 3, that's:
+could without any one member. The next file has `scale chord = 1/4` too, and the density's scale can
+be at most 3:
 
+    $ tmp/similitude examples/wing_out_of_reach.txt
+    ...
     Out of reach: no settings match within the limits.
       These can't all hold:
         Re matches
         speed <= 90 [m/s], which would have to be 93.3334
         scale(density) <= 3, which would have to be 3.11112
+    ...
 
 Moving any one of those limits as far as it says would let the set hold, though another set may then
 be in the way. What dropping each of its combinations would allow comes next. A conflict is reported
@@ -123,13 +132,17 @@ it's above 1e300 or below 1e-300.
 ## The end of a range
 
 `--max NAME` puts a quantity at the top of its range, and `--min NAME` at the bottom. It may be free,
-or depend on a free setting. With the three limits above and only `same viscosity` given,
-`--max chord --min density` has these rows:
+or depend on a free setting. This asks for the largest wing, in the thinnest air that will do:
 
-    lift       solved   9/14 ~ 0.642857     24000  15428.6  N
-    speed      solved   9/7 ~ 1.28571       70     90       m/s
-    chord      max      1/2 ~ 0.5           1.6    0.8      m
-    density    min      14/9 ~ 1.55556
+    $ tmp/similitude examples/wing_limits.txt --max chord --min density
+    ...
+      Quantity   Setting  Scale (model/real)  Real   Model    Unit
+      lift       solved   9/14 ~ 0.642857     24000  15428.6  N
+      speed      solved   9/7 ~ 1.28571       70     90       m/s
+      chord      max      1/2 ~ 0.5           1.6    0.8      m
+      density    min      14/9 ~ 1.55556
+      viscosity  given    1
+      sound      solved   9/7 ~ 1.28571
 
 Each table, a drop's too, is the one that you'd get by giving those exact scales on `scale` lines,
 apart from its warning and notes, though a long product may be written in another form. What's still
@@ -138,15 +151,17 @@ the exit code stay as they are.
 
 One end may rule out another, so **type the one that matters most first**. Each gets the end of the
 range that the earlier ones leave. One that's unbounded waits, in case a later one bounds it. So a
-`min` may even be the most that your tunnel allows. A `max` or `min` setting gets this note unless
-it's exactly at that end of its whole range, which is the one that it has without these options:
-
-    Note: --min chord gives way to the other options.
+`min` may even be the most that your tunnel allows. A note says that a `max` or `min` setting gives
+way, unless it's exactly at that end of its whole range, which is the one that it has without these
+options.
 
 An option does nothing to a table if its quantity is given, needs no free setting, or is unbounded
-that way. That includes a quantity that the other options have settled. Its note is:
+that way. That includes a quantity that the other options have settled. It gets a note too:
 
-    Note: --min speed has no effect here.
+    $ tmp/similitude examples/wing_limits.txt --min density --min chord --min speed
+    ...
+      Note: --min speed has no effect here.
+      Note: --min chord gives way to the other options.
 
 The notes end the table, in the quantities' order. A name that isn't a quantity's, or that these
 options give twice, is refused.
@@ -158,8 +173,10 @@ which quantity you mean to neglect. Without its `prefer` line, the wing above ke
 `lift / (speed * chord * viscosity)` when Re is dropped, and its lift is 6000 N and not 1500 N. So
 that table ends with:
 
-    Warning: the program chose Pi1, and another choice could give other settings.
-    Name the combinations that you mean to keep.
+    $ tmp/similitude examples/wing_no_favorites.txt --drop Re
+    ...
+      Warning: the program chose Pi1, and another choice could give other settings.
+      Name the combinations that you mean to keep.
 
 A combination counts as your choice if:
 - you named it on a `combination` line, or
@@ -181,15 +198,34 @@ The warning can be missing if any combination in the list has two or more quanti
 favorites, whether it's yours or the program's, and even if it's dropped. The program may then have
 had to pick which of those quantities get combinations to themselves, and whichever it picks counts
 as your choice. So a table, a conflict or a set that can't hold may rest on that pick with no warning.
-With such a list, name the combinations that you mean to keep. Here are two examples:
-- Take drag, speed, length, density and viscosity, with `prefer speed length density` and
-  `combination Stokes = drag / (speed length viscosity)`. The program adds the Reynolds number, where
-  the drag coefficient would do as well. At 1/25 in the same water, with `scale drag = 1/100`, dropping
-  Stokes then scales speed by 25 with no warning, and the drag coefficient would scale it by 2.5.
-- Take two speeds, current and wind, a length of 150 m and gravity, with `prefer length gravity` and
-  no combination of your own. The program lists the ratio of the speeds, and the Froude number of
-  whichever comes first in the file. In the same gravity, with current at 1/5 and wind at 1/2, dropping
-  the ratio allows a model of 6 m if current comes first, and 37.5 m if wind does. Neither has a warning.
+With such a list, name the combinations that you mean to keep.
+
+For example, examples/stokes.txt has `prefer speed length density` and
+`combination Stokes = drag / (speed length viscosity)`. The program adds the Reynolds number, where
+the drag coefficient would do as well. At 1/25 in the same water, with `scale drag = 1/100`, dropping
+Stokes then scales speed by 25 with no warning, and the drag coefficient would scale it by 2.5:
+
+    $ tmp/similitude examples/stokes.txt --drop Stokes
+    ...
+      speed      solved   25
+    ...
+      Stokes is dropped, and scales by 1/100 ~ 0.01.
+
+The next two files have two speeds, current and wind, with `prefer length gravity` and no combination
+of your own. The program lists the ratio of the speeds, and the Froude number of whichever comes first
+in the file. In the same gravity, with current at 1/5 and wind at 1/2, dropping the ratio allows a
+model of 6 m if current comes first, and 37.5 m if wind does. Neither has a warning:
+
+    $ tmp/similitude examples/current_first.txt --drop Pi1
+    ...
+      length    solved   1/25 ~ 0.04         150   6      m
+      gravity   given    1
+      Pi1 is dropped, and scales by 2/5 ~ 0.4.
+    $ tmp/similitude examples/wind_first.txt --drop Pi1
+    ...
+      length    solved   1/4 ~ 0.25          150   37.5   m
+      gravity   given    1
+      Pi1 is dropped, and scales by 5/2 ~ 2.5.
 
 ## What's proved and what's tested
 
