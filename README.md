@@ -1,15 +1,22 @@
 # similitude
 
-Finds the unitless combinations that govern an experiment, and solves for the settings that a scale
-model needs to match the real thing. If they can't all match, it shows the conflict, and what
-dropping each side would allow.
+similitude is a command for engineers who test scale models, as in a wind tunnel or a towing tank.
+A model behaves like the real thing if each unitless combination of its quantities, such as the
+Reynolds number, has the same value in both. You list the quantities and say what your tunnel can't
+change. The program finds the combinations, and solves for the settings that make them match. If they
+can't all match, it shows the conflict, and what giving up each side would allow.
+
+## Solving for a model
+
+Build the program from the top of this folder:
 
     stet build -o tmp/similitude
-    tmp/similitude examples/wing.txt
-    tmp/similitude examples/wing.txt --drop Re
 
-examples/wing.txt is a quarter-scale wing in ordinary air:
+Then describe your experiment in a file. This one gives each quantity's powers of mass, length and
+time, names two combinations, and asks for a quarter-scale model in the same air:
 
+    $ cat examples/wing.txt
+    # A quarter-scale wing, in a tunnel that runs on ordinary air.
     quantity lift       M L T^-2  = 24000 [N]
     quantity speed      L / T     = 70 [m/s]
     quantity chord      L         = 1.6 [m]
@@ -24,8 +31,9 @@ examples/wing.txt is a quarter-scale wing in ordinary air:
     scale chord = 1/4
     same density viscosity sound
 
-Its report begins:
+Run the program on that file. In these examples, `...` stands for lines that are left out.
 
+    $ tmp/similitude examples/wing.txt
     Unitless combinations:
       Re = speed * chord * density / viscosity
       Ma = speed / sound
@@ -37,6 +45,16 @@ Its report begins:
         This has to scale by 1, but what is given scales it by 1/4 ~ 0.25.
 
     Dropping Re would allow:
+    ...
+    Dropping Ma would allow:
+    ...
+
+No speed can match both the Reynolds number and the Mach number here, so the report has a table of
+settings for giving up each. Once you've chosen which to give up, name it with `--drop`:
+
+    $ tmp/similitude examples/wing.txt --drop Re
+    ...
+    Similar apart from Re: with these settings, the rest match.
       Quantity   Setting  Scale (model/real)  Real   Model  Unit
       lift       solved   1/16 ~ 0.0625       24000  1500   N
       speed      solved   1                   70     70     m/s
@@ -46,10 +64,10 @@ Its report begins:
       sound      given    1
       Re is dropped, and scales by 1/4 ~ 0.25.
 
-`--drop NAME` stops requiring a combination. `--max NAME` and `--min NAME` put a quantity at an end of
-its range. Each can be repeated. A file of `-` is standard input.
-The exit code is 1 for a conflict or a model that's out of reach, 2 for bad input, 3 if the output
-was lost, and otherwise 0.
+So you run the tunnel at 70 m/s, and the real wing has 16 times the lift that you measure.
+
+The sections below have the details, and the last one says
+[what's proved and what's tested](#whats-proved-and-whats-tested).
 
 ## The file
 
@@ -79,6 +97,14 @@ so `0,25` and `1,200` are refused. A unit is only a label, and is never converte
 
 If you give too little, some settings are `free`, and others are written in terms of them, as in
 `4 / scale(speed)`.
+
+## The command line
+
+The program takes one file, or `-` for standard input. `--drop NAME` stops requiring a combination.
+`--max NAME` and `--min NAME` put a quantity at an end of its range. Each option can be repeated.
+
+The exit code is 1 for a conflict or a model that's out of reach, 2 for bad input, 3 if the output
+was lost, and otherwise 0.
 
 ## Limits
 
@@ -233,7 +259,13 @@ The proofs cover what happens between reading your input and writing the report.
 of any size, in every run that finishes. The rules about tables, conflicts and limits also hold under
 each "Dropping ...", and with `--max` and `--min`.
 
-Proved:
+In these rules, "settings" are any that the program could hold: products of fractional powers of whole
+numbers and of unknowns. What a scale is worth, and what "at most" means, are defined apart from the
+program's arithmetic, in src/gauge.stet and src/quotient.stet.
+
+### Proved
+
+The compiler proves these rules for every input.
 - No combination can be built from the others, and every unitless product can be built from their
   powers and roots. Yours are kept as they were read.
 - Multiplying scales, dividing them and raising them to powers is exact. A scale counts as 1 just when
@@ -244,8 +276,10 @@ Proved:
   that are picked for a warning, on a table, on conflicts or on a set that can't hold, follow those
   rules too. For a table, they go by its settings before any is put at an end of its range.
 
-Checked on every run: the steps that find these answers aren't proved, but each answer has to pass a
-check that is. So a mistake in those steps would crash the program, and couldn't break these rules.
+### Checked on every run
+
+The steps that find these answers aren't proved, but each answer has to pass a check that is. So a
+mistake in those steps would crash the program, and couldn't break these rules.
 - Every combination, yours too, has exactly zero of every dimension, even with fractional powers.
 - A table keeps every scale that you gave. Each combination that you didn't drop scales by exactly 1
   in it, whatever you choose for the free settings.
@@ -258,34 +292,32 @@ check that is. So a mistake in those steps would crash the program, and couldn't
 - `--max` and `--min` can't change the verdict. With nothing dropped, nor can your favorites, or which
   combinations you name.
 
-In those rules, "settings" are any that the program could hold: products of fractional powers of whole
-numbers and of unknowns. What a scale is worth, and what "at most" means, are defined apart from the
-program's arithmetic, in src/gauge.stet and src/quotient.stet.
+### Only tested
 
-Only tested:
-- Reading the file and the command line, which includes the scale that a `model` or `limit` line
-  comes to.
-- Writing the report, which is the only place where a scale is rounded. That includes the model's
-  values, how far off a dropped combination is, and printing each warning, with its names once each
+Tests try these rules on many inputs, but nothing proves them.
+- The file and the command line are read as this page says. That includes the scale that a `model` or
+  `limit` line comes to.
+- The report shows what was worked out, and is the only place where a scale is rounded. That includes
+  the model's values, how far off a dropped combination is, and each warning, with its names once each
   and in order.
-- Which settings are left free, and that a table's `solved` values keep the limits. The rule above
+- The right settings are left free, and a table's `solved` values keep the limits. The rule above
   says only that some matching settings do.
-- The ranges and their rounding, and so that you can have each value in a range.
-- That a `max` or `min` setting is exactly at the end of its range, the order in which those options
-  are taken, and which of them give way or have no effect.
-- That `--max` and `--min` start from the settings that you'd get without them, and so that they never
-  add or remove a warning.
-- That a conflict, or a set that can't hold, needs all of its members, and what each limit in a set
-  would have to be.
-- That every single drop that would be enough is offered, and the advice on what else has to go.
-- That the program finishes without a crash, and exits with the code that it worked out.
-- That names are distinct, and why one of your combinations is refused.
-- That the exponents are as small as they can be, if the quantities' powers are whole and from -4
-  to 4. With other powers the search may be cut short, and then a much smaller set may exist.
+- The ranges and their rounding are right, so you can have each value in a range.
+- A `max` or `min` setting is exactly at the end of its range. Those options are taken in order, and
+  the notes say truly which of them give way or have no effect.
+- `--max` and `--min` start from the settings that you'd get without them, so they never add or remove
+  a warning.
+- A conflict, or a set that can't hold, needs all of its members, and each limit in a set would have
+  to be what the report says.
+- Every single drop that would be enough is offered, and the advice on what else has to go is right.
+- The program finishes without a crash, and exits with the code that it worked out.
+- Names are distinct, and the reason that's given for refusing one of your combinations is true.
+- The exponents are as small as they can be, if the quantities' powers are whole and from -4 to 4.
+  With other powers the search may be cut short, and then a much smaller set may exist.
 
 test/reference.py checks the printed reports of 1,200 random experiments with arithmetic of its own,
 and half of them have limits. It draws every kind of line, real values and `--drop`, and checks the
 rounded digits, the warnings and the ranges too. test/ends.py works out the ends for about 650 more,
 and compares each table with the one that `scale` lines give, and its warning with the one that it has
 without the options. test/large_limits.py runs twenty quantities with thirty limits, which take about
-a second, or a few with `--max` or `--min` for every one.
+a second, or a few with `--max` or `--min` for every one. test/readme.py runs this page's examples.
