@@ -92,8 +92,12 @@ combinations and numbers, `a/b*c` is `(a/b)*c`.
 
 Numbers are exact and above zero: `0.25`, `1:4`, `1.8e-5`, `(1/20)^(1/2)`. A power may be a fraction,
 as in `L^(-1/3)`, and needs those parentheses. The number `20^5/2` is refused, so write `20^(5/2)`
-for the root, and `(20^5)/2` or `20^5 / 2` for the half. A number or an exponent can't have a comma,
-so `0,25` and `1,200` are refused. A unit is only a label, and is never converted.
+for the root, and `(20^5)/2` or `20^5 / 2` for the half. One space on either side of the `/` makes it
+a division, so `20^1/ 2` and `20^1 /2` are both 10. A decimal power is exact too, so `L^-0.333` isn't
+`L^(-1/3)`, and can give a combination an exponent of 1000.
+
+A number or an exponent can't have a comma, so `0,25` and `1,200` are refused. A unit is only a label,
+and is never converted.
 
 If you give too little, some settings are `free`, and others are written in terms of them, as in
 `4 / scale(speed)`.
@@ -174,6 +178,14 @@ Each table, a drop's too, is the one that you'd get by giving those exact scales
 apart from its warning and notes, though a long product may be written in another form. What's still
 free keeps its range, which may be narrower. Verdicts, conflicts, sets that can't hold, warnings and
 the exit code stay as they are.
+
+The Model column is rounded to the nearest, and not inward, so typing it back in can be out of reach.
+Here `model chord = 0.311111` would be, so give the exact scale instead, as `scale chord = 7/36`:
+
+    $ tmp/similitude examples/wing_limits.txt --min chord
+    ...
+      chord      min      7/36 ~ 0.194444      1.6    0.311111                m
+    ...
 
 One end may rule out another, so **type the one that matters most first**. Each gets the end of the
 range that the earlier ones leave. One that's unbounded waits, in case a later one bounds it. So a
