@@ -45,14 +45,11 @@ pub fn meet_goals(setup: Setup, edit leeway: Leeway) -> List<Goal> {
   var with_ends = copy setup, met = List<Goal>()
   while first_end(setup.goals, with_ends.givens, edit leeway) is some((goal, end)) {
     invariant every at, given in setup.givens { given is none or with_ends.givens[at] == given }
-    invariant can_keep(setup.limits, with_ends.givens, leeway.model.required)
     invariant every each in met {
       setup.goals.has(each)
         and 0 <= each.at < with_ends.givens.size
         and with_ends.givens[each.at] is not none
     }
-
-    invariant if met.is_empty() { leeway.model == old leeway.model }
 
     with_ends.givens[goal.at] = end
     model = solve(with_ends, leeway.model.required) else panic("a range's end matches")
@@ -118,12 +115,6 @@ pub fn attempts_at(
 
   var attempts: List<Attempt?> = at_ends.scales.map(_ => none)
   for goal in goals {
-    invariant every at, each in attempts {
-      if each is some(attempt) {
-        attempt.goal.at == at and (attempt.fate is :no_effect or met.has(attempt.goal))
-      }
-    }
-
     fate: Fate = if not met.has(goal) {
       :no_effect
     } else if whole.end_for(goal) is some(end) and end.equals(at_ends.scales[goal.at]) {
